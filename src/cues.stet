@@ -1,0 +1,72 @@
+// The cue list: a line such as "1:30 chapter The Pool of Tears" for each cue.
+import ./bitrate { Bitrate }
+
+pub table Kind | word: Str {
+  chapter      | "chapter"
+  note         | "take"
+}
+
+// `at` is the number of audio bytes that come before the cue.
+pub data Cue { at: Size, kind: Kind, title: Text }
+
+pub table Problem   | message: LogLine {
+  not_utf8          | "it isn't UTF-8"
+  control_character | "it has a control character"
+  bad_position      | "expected a byte position such as 48000, or a time such as 1:02:03.5"
+  too_far           | "the position is too large"
+  no_bitrate        | "a time needs --bitrate"
+  bad_kind          | "expected \"chapter\" or \"take\" after the position"
+}
+
+pub data BadCue { line_number: Int, problem: Problem }
+
+pub BadCue is Shown {
+  fn text(self) -> LogLine { "line {@line_number} of the cue list: {@problem.message}" }
+}
+
+// Returns the cues in playing order. At one position, chapters come before takes, so that a take
+// belongs to the chapter that starts with it. Other ties keep the order of their lines.
+pub fn parse(list: [u8], rate: Bitrate? = none) -> List<Cue> {
+  var found = List<Cue>(), line_number = 0
+  for bytes in (list.strip_prefix("\u{feff}") else list).split('\n') {
+    line_number += 1
+    line = bytes.trim()
+    if line.is_empty() or line.starts_with("#") { continue }
+    found.push(parse_line(line, rate) catch problem { fail BadCue { line_number, problem } })
+  }
+
+  found.sort_by(cue => (cue.at, cue.kind is :note))
+  found
+}
+
+fn parse_line(bytes: [u8], rate: Bitrate?) -> Cue {
+  line = bytes.utf8() else fail Problem.not_utf8
+  if has_control_character(line) { fail Problem.control_character }
+  (position, rest) = first_word(line)
+  (word, title) = first_word(rest)
+  at = parse_position(position, rate)
+  kind = Kind.all.first_where(kind => kind.word == word) else fail Problem.bad_kind
+  Cue { at, kind, title }
+}
+
+const blank = ascii_set(" \t")
+
+fn first_word(text: Str) -> (Str, Str) {
+  end = text.find_in(blank) else text.size
+  (text[..end], text[end..].trim_start())
+}
+
+fn parse_position(text: Str, rate: Bitrate?) -> Size {
+  if text.parse_digits(10) is some(count) { return Size.of(count) else fail Problem.too_far }
+  time = bitrate.parse_time(text) else fail Problem.bad_position
+  bitrate.position_at(time, rate else fail Problem.no_bitrate) else fail Problem.too_far
+}
+
+// A title can't have one, since it could end a line or pass for padding. Tabs are allowed.
+pub fn has_control_character(text: Str) -> Bool {
+  text.chars.any(c => c != '\t' and (c < ' ' or '\u{7f}' <= c <= '\u{9f}'))
+}
+
+pub fn Cue.line(self) -> Text {
+  if @title.is_empty() { "{@at} {@kind.word}\n" } else { "{@at} {@kind.word} {@title}\n" }
+}

@@ -1,0 +1,34 @@
+import ./samples { Glyph, chapter, note, title_of }
+
+test "comments, blank lines, CR LF and a byte-order mark are skipped" {
+  expect parse("\u{feff}# Proof 3\r\n\r\n  0\tchapter  One  # two \r\n9 take")
+    == [chapter(0, "One  # two"), note(9, "")]
+  expect parse("") == []
+}
+
+test "times and byte positions can be mixed" {
+  expect parse("0:01.5 take b\n100 take a", 128) == [note(100, "a"), note(24_000, "b")]
+}
+
+test "cues are sorted, with chapters first at a tie" {
+  expect parse("5 take z\n5 take y\n5 chapter B\n0 chapter A")
+    == [chapter(0, "A"), chapter(5, "B"), note(5, "z"), note(5, "y")]
+}
+
+test "a mistake names its line" {
+  expect parse("\n0 chapter A\n5 verse B") fails BadCue { line_number: 3, problem: :bad_kind }
+  expect parse("5") fails BadCue { problem: :bad_kind, .. }
+  expect parse("{each("-1", "1.5", "x")} take a") fails BadCue { problem: :bad_position, .. }
+  expect parse("9223372036854775807 take a") fails BadCue { problem: :too_far, .. }
+  expect parse("0:01 take a") fails BadCue { problem: :no_bitrate, .. }
+  expect parse(concat(["0 take ", [0xff]])) fails BadCue { problem: :not_utf8, .. }
+  expect parse("0 take a{each("\u{0}", "\r", "\u{1b}", "\u{9b}")}b") fails BadCue {
+    problem: :control_character,
+    ..,
+  }
+}
+
+test "a cue's line reads back" (at: Size, kind: Kind, glyphs: List<Glyph>) {
+  cue = Cue { at, kind, title: title_of(glyphs) }
+  expect parse(cue.line()) == [cue]
+}
