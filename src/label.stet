@@ -1,0 +1,89 @@
+// What a player shows, and its text in the stream: StreamTitle='CHAPTER | TAKE';
+import unicode
+import ./cues
+import ./escaping
+
+// `note` is the take's title. Either title may be empty.
+pub data Label { chapter: Text = "", note: Text = "" }
+
+// The most bytes of label text that a listener's player can hold.
+pub type Capacity = Int
+  where 32 <= it <= max_capacity and it % 16 == 0, "has to be a multiple of 16 from 32 to 4080"
+
+pub const max_capacity = 255 * 16
+
+const opening = "StreamTitle='"
+const separator = " | "
+const closing = "';"
+const ellipsis = "…"
+
+pub fn Label.encode(self) -> List<u8> {
+  var text = concat([opening, escaping.escape(@chapter)])
+  if not @note.is_empty() { text += concat([separator, escaping.escape(@note)]) }
+  text.extend(closing)
+  text
+}
+
+// Returns none if the bytes aren't a label. Fields after the title, such as StreamUrl, are skipped.
+pub fn decode(bytes: [u8]) -> Label? {
+  if cues.has_control_character(try bytes.utf8()) { return none }
+  (chapter, after_chapter) = escaping.read_title(try bytes.strip_prefix(opening))
+  var note = List<u8>(), rest = after_chapter
+
+  // Another program may have written several bars. Only the first is the separator.
+  while rest.strip_prefix("|") is some(after_bar) {
+    (part, after_part) = escaping.read_title(after_bar)
+    note += concat(["|", part])
+    rest = after_part
+  }
+
+  fields = try rest.strip_prefix(closing)
+  if not (fields.is_empty() or (fields.contains("='") and fields.ends_with(closing))) {
+    return none
+  }
+
+  Label { chapter: (try chapter.utf8()).trim(), note: (try note.utf8()).trim_prefix("|").trim() }
+}
+
+// Shortens the titles until the label's text fits. The note gets only what the chapter leaves.
+pub fn Label.fitted(self, capacity: Capacity) -> Label {
+  claim is_start_of(result.chapter, @chapter)
+  claim result.note.is_empty() or is_start_of(result.note, @note)
+
+  // A note is only ever shown beside the whole chapter title.
+  claim result.note.is_empty() or result.chapter == @chapter
+
+  room = capacity - opening.size - closing.size
+  chapter = shorten(@chapter, room)
+  if chapter != @chapter { return Label { chapter } }
+  left = Size.of(room - escaping.escape(chapter).size - separator.size)
+    else return Label { chapter }
+  note = shorten(@note, left)
+
+  // An ellipsis by itself says nothing, and may not fit.
+  is_lost = note == ellipsis and (@note != ellipsis or left < ellipsis.size)
+  if is_lost { Label { chapter } } else { Label { chapter, note } }
+}
+
+// Cuts between the characters that a reader sees, so an accent stays with its letter. If none of
+// them fits, the result is just the ellipsis.
+fn shorten(title: Str, room: Size) -> Text {
+  claim is_start_of(result, title)
+
+  if escaping.fitting_size(title, room) == title.size { return title }
+  end = unicode.grapheme_start(title, escaping.fitting_size(title, max(room - ellipsis.size, 0)))
+  title[..end] + ellipsis
+}
+
+// True if `shown` is the title, or its first bytes and then an ellipsis.
+spec fn is_start_of(shown: [u8], title: [u8]) -> Bool {
+  kept = shown.size - 3
+  shown == title or (kept >= 0 and shown[..kept].is_prefix_of(title) and shown[kept..] == "…".bytes)
+}
+
+// A chapter title is shown the same, whatever note goes with it.
+pub proof fn note_never_shortens_chapter(a: Label, b: Label, capacity: Capacity) {
+  require a.chapter == b.chapter
+
+  claim a.fitted(capacity).chapter == b.fitted(capacity).chapter
+}

@@ -1,0 +1,72 @@
+import ./samples { Glyph, title_of }
+
+expect Label { chapter: "Alice's" }.encode() == "StreamTitle='Alice's';".bytes
+expect Label { chapter: "A|B", note: "'x';" }.encode() == `StreamTitle='A\|B | 'x'\;';`.bytes
+
+test "quotes and separators survive" (chapter: List<Glyph>, note: List<Glyph>) {
+  label = Label { chapter: title_of(chapter), note: title_of(note) }
+  expect decode(label.encode()) == label
+}
+
+test "a title can't pass for another field" {
+  label = Label { chapter: "x';StreamUrl='y" }
+  expect decode(label.encode()) == label
+  expect label.encode().find_bytes("';") == label.encode().size - 2
+}
+
+test "another program's labels are read" {
+  expect decode(`StreamTitle='AC\DC; it's';StreamUrl='';`) == Label { chapter: `AC\DC; it's` }
+  expect decode("StreamTitle='a|b | c';") == Label { chapter: "a", note: "b | c" }
+}
+
+test "what isn't a label is refused" {
+  expect decode(each("", "Title='a';", "StreamTitle='a", "StreamTitle='a';b';")) is none
+  expect decode("StreamTitle='a\n0 chapter b';") is none
+  expect decode(concat(["StreamTitle='", [0xe9], "';"])) is none
+}
+
+// A capacity of 32 leaves 17 bytes for the titles.
+fn small(chapter: Str, note: Str) -> (Text, Text) {
+  label = Label { chapter, note }.fitted(32)
+  (label.chapter, label.note)
+}
+
+test "the note is shortened, and then left out, before the chapter loses anything" {
+  expect small("Chapter 1", "tk 12") == ("Chapter 1", "tk 12")
+  expect small("Chapter 1", "tk 123") == ("Chapter 1", "tk…")
+  expect small("Chapter 12345", "7") == ("Chapter 12345", "7")
+  expect small("Chapter 12345", each("78", "…")) == ("Chapter 12345", "")
+  expect small("Chapter 123456789", "7") == ("Chapter 123456789", "")
+  expect small("Chapter 1234567890", "7") == ("Chapter 123456…", "")
+}
+
+test "a cut splits no character and no escape" {
+  expect small("章".repeat(6), "").0 == "章章章章…"
+  expect small("a" + "|".repeat(9), "").0 == "a||||||…"
+  expect small("1234567890123e\u{301}xx", "").0 == "1234567890123…"
+  expect small(Glyph.family.text, "7") == ("…", "")
+}
+
+// Every way to show these characters, longest first.
+fn versions(title: Str) -> List<Text> {
+  var all: List<Text> = [title]
+  for count in reverse 0..unicode.grapheme_count(title) {
+    all.push(unicode.first_graphemes(title, count) + "…")
+  }
+
+  all
+}
+
+test "a fitted label is the longest that fits" (first: List<Glyph>, second: List<Glyph>) {
+  capacity: Capacity = each(32, 48, 64)
+  whole = Label { chapter: title_of(first), note: title_of(second) }
+  chapter =
+    versions(whole.chapter).filter(chapter => Label { chapter }.encode().size <= capacity)[0]
+  notes = versions(whole.note).filter(note => {
+    chapter == whole.chapter and note != "…" and Label { chapter, note }.encode().size <= capacity
+  })
+
+  expect whole.fitted(capacity) == Label { chapter, note: notes.first() else "" }
+}
+
+expect Label { chapter: "a".repeat(5000) }.fitted(max_capacity).encode().size == 4080
