@@ -1,0 +1,96 @@
+// The layout of a stream after its greeting. Each interval of audio is followed by a block: one
+// byte that counts 16-byte units, and then that much label text, padded with zeros.
+
+pub type Interval = Int where it >= 1, "has to be 1 or more"
+
+const unit = 16
+
+// With no text, this writes the empty block, a single zero, which means that nothing changed.
+pub fn put_block(edit out: List<u8>, text: [u8]) {
+  require text.size <= 255 * unit
+
+  claim (old out).is_prefix_of(out) and is_block(out[(old out).size..])
+
+  units = text.size.ceil_div(unit)
+  out.push(u8(units))
+  out.extend(text)
+  out.grow_by(units * unit - text.size, 0)
+}
+
+// The text in a whole block, without its count and padding.
+pub fn block_text(block: [u8]) -> [u8] {
+  require not block.is_empty()
+
+  padded = block[1..]
+  if padded.find_last_where(byte => byte != 0) is some(last) { padded[..=last] } else { [] }
+}
+
+pub type Content = audio | block
+pub data Piece { content: Content, size: Size }
+
+// Tells audio from blocks as a stream arrives. `room` is how much audio precedes the next block.
+pub type Splitter { pub readonly interval: Interval, pub readonly room: Int } where room >= 0
+
+pub fn Splitter.new(interval: Interval) -> Splitter { Splitter { interval, room: interval } }
+
+// Says what `unread` begins with, and moves past that. Returns none if it needs more bytes.
+pub fn Splitter.next(edit self, unread: [u8]) -> Piece? {
+  claim @interval == old @interval
+  claim if result is none { @room == old @room }
+  claim if result is some(piece) { 1 <= piece.size <= unread.size }
+
+  // It only waits for a first byte, or for the rest of a block.
+  claim (result is none)
+    == (unread.is_empty() or (old @room == 0 and unread.size <= 16 * Int(unread[0])))
+
+  // Whatever arrives later, what it calls audio is exactly the stream's audio.
+  claim if result is some(piece) {
+    every later: [u8] {
+      audio_in(unread + later, @interval, old @room)
+        == unread[..if piece.content is :audio { piece.size } else { 0 }]
+          + audio_in(unread[piece.size..] + later, @interval, @room)
+    }
+  }
+
+  first = try unread.first()
+  if @room > 0 {
+    size = min(@room, unread.size)
+    prove every later: [u8] {
+      audio_in(unread + later, @interval, @room)
+        == unread[..size] + audio_in(unread[size..] + later, @interval, @room - size)
+    } by {
+      audio_is_heard(unread[..size], unread[size..] + later, @interval, @room)
+    }
+
+    @room -= size
+    return Piece { content: :audio, size }
+  }
+
+  size = 1 + Int(first) * unit
+  if unread.size < size { return none }
+  @room = @interval
+  Piece { content: :block, size }
+}
+
+pub spec fn is_block(bytes: [u8]) -> Bool {
+  bytes.size > 0 and bytes.size == 1 + 16 * Int(bytes[0])
+}
+
+// The audio that a player hears in `stream`, if the first block comes after `room` bytes.
+pub spec fn audio_in(stream: [u8], interval: Int, room: Int) -> [u8] {
+  decreases stream.size
+
+  first = stream.first() else return []
+  if room > 0 { return [first] + audio_in(stream[1..], interval, room - 1) }
+  audio_in(stream[min(1 + 16 * Int(first), stream.size)..], interval, interval)
+}
+
+pub proof fn audio_is_heard(audio: [u8], later: [u8], interval: Int, room: Int) {
+  require audio.size <= room
+
+  claim audio_in(audio + later, interval, room)
+    == audio + audio_in(later, interval, room - audio.size)
+  decreases audio.size
+
+  if audio.size > 0 { audio_is_heard(audio[1..], later, interval, room - 1) }
+}
