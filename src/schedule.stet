@@ -1,0 +1,130 @@
+// Decides which label each block carries, and what becomes of each cue.
+import ./cues { Cue }
+import ./label { Capacity, Label }
+
+pub type Fate =
+  | shown(at: Size, is_shortened: Bool)
+  | unchanged  // The player already shows the label that it leads to.
+  | too_close  // A later cue replaces it before the next block.
+  | no_room    // It's a take, and the chapter fills the label.
+  | after_last_block
+
+pub data Outcome { cue: Cue, fate: Fate }
+
+// `fates` has an entry for each cue that a block has reached. `current` is the label that those
+// cues ask for, and `showing` is as much of it as fits.
+pub type Schedule {
+  pub readonly capacity: Capacity,
+  pub readonly cues: List<Cue> = [],
+  pub readonly fates: List<Fate> = [],
+  pub readonly current: Label = Label {},
+  pub readonly showing: Label = Label {},
+}
+  claim every i in 0..@cues.size {
+    every j in 0..i { @cues[j].at <= @cues[i].at }
+  }
+  claim @fates.size <= @cues.size
+  claim every i, fate in @fates { is_never_early(@cues[i], fate) }
+  claim @current.chapter.bytes == chapter_after(@cues[..@fates.size])
+  claim @current.note.bytes == note_after(@cues[..@fates.size])
+
+pub fn Schedule.new(capacity: Capacity) -> Schedule { Schedule { capacity } }
+
+pub fn Schedule.add(edit self, take cue: Cue) {
+  require @cues.is_empty() or @cues[@cues.size - 1].at <= cue.at
+
+  @cues.push(cue)
+}
+
+// The label for the block that follows `position` bytes of audio, or none if nothing changed.
+pub fn Schedule.label_at(edit self, position: Size) -> Label? {
+  require @fates.is_empty() or @cues[@fates.size - 1].at <= position
+
+  // The label is made from all the cues up to this position, and from no later one.
+  claim @cues == old @cues
+  claim every i, cue in @cues { (i < @fates.size) == (cue.at <= position) }
+  claim @showing
+    == if @fates.size > old @fates.size { @current.fitted(@capacity) } else { old @showing }
+
+  // A block is empty exactly when nothing changed.
+  claim (result is none) == (@showing == old @showing)
+  claim if result is some(sent) { sent == @showing }
+
+  start = @fates.size
+  var end = start
+  while end < @cues.size and @cues[end].at <= position {
+    invariant start <= end <= @cues.size and (end == 0 or @cues[end - 1].at <= position)
+    invariant @current.chapter.bytes == chapter_after(@cues[..end])
+    invariant @current.note.bytes == note_after(@cues[..end])
+
+    cue = @cues[end]
+    match cue.kind {
+      :chapter => @current = Label { chapter: cue.title }
+      :note => @current.note = cue.title
+    }
+
+    end += 1
+  }
+
+  if end == start { return none }
+  fitted = @current.fitted(@capacity)
+  is_news = fitted != @showing
+  @fates.append(fates_of(@cues[start..end], fitted, is_news, position))
+  @showing = fitted
+  if is_news { @showing } else { none }
+}
+
+// What becomes of the cues that compete for one block, whose label is `fitted`.
+fn fates_of(due: [Cue], fitted: Label, is_news: Bool, position: Size) -> List<Fate> {
+  claim result.size == due.size
+  claim every fate in result {
+    if fate is :shown(at, _) { at == position }
+  }
+
+  // Only another chapter can crowd a chapter out, and a chapter always has room.
+  claim every i, cue in due {
+    if cue.kind is :chapter and result[i] is :too_close | :no_room {
+      due[i + 1..].any(later => later.kind is :chapter)
+    }
+  }
+
+  last_chapter = due.find_last_where(cue => cue.kind is :chapter)
+  List.filled_by(due.size, i => {
+    is_current = last_chapter == i or i == due.size - 1
+    if is_current { fate_of(due[i], fitted, is_news, position) } else { Fate.too_close }
+  })
+}
+
+fn fate_of(cue: Cue, fitted: Label, is_news: Bool, position: Size) -> Fate {
+  title = if cue.kind is :chapter { fitted.chapter } else { fitted.note }
+  if cue.kind is :note and title.is_empty() and not cue.title.is_empty() { return :no_room }
+  if is_news { :shown(position, title != cue.title) } else { :unchanged }
+}
+
+// Call this once the last block has been written.
+pub fn Schedule.outcomes(self) -> List<Outcome> {
+  // Every cue is accounted for, and none appeared before its position.
+  claim result.map(outcome => outcome.cue) == @cues
+  claim every outcome in result { is_never_early(outcome.cue, outcome.fate) }
+
+  List.filled_by(@cues.size, i => Outcome {
+    cue: @cues[i],
+    fate: @fates.get(i) else :after_last_block,
+  })
+}
+
+spec fn is_never_early(cue: Cue, fate: Fate) -> Bool {
+  if fate is :shown(at, _) { cue.at <= at } else { true }
+}
+
+// The title of the latest chapter, however many takes have followed it.
+spec fn chapter_after(passed: [Cue]) -> [u8] {
+  last = passed.last() else return []
+  if last.kind is :chapter { last.title.bytes } else { chapter_after(passed[..passed.size - 1]) }
+}
+
+// A take lasts until the next cue of either kind.
+spec fn note_after(passed: [Cue]) -> [u8] {
+  last = passed.last() else return []
+  if last.kind is :note { last.title.bytes } else { [] }
+}
