@@ -90,7 +90,44 @@ pub proof fn audio_is_heard(audio: [u8], later: [u8], interval: Int, room: Int) 
 
   claim audio_in(audio + later, interval, room)
     == audio + audio_in(later, interval, room - audio.size)
+  claim room_after(audio, interval, room) == room - audio.size
   decreases audio.size
 
   if audio.size > 0 { audio_is_heard(audio[1..], later, interval, room - 1) }
+}
+
+// How far that player then is from the next block, or -1 if the stream ends inside one.
+pub spec fn room_after(stream: [u8], interval: Int, room: Int) -> Int {
+  decreases stream.size
+
+  first = stream.first() else return room
+  if room > 0 { return room_after(stream[1..], interval, room - 1) }
+  size = 1 + 16 * Int(first)
+  if stream.size < size { -1 } else { room_after(stream[size..], interval, interval) }
+}
+
+// True if a player hears exactly `audio` in this part of a stream. `before` and `after` are its
+// distances from the next block.
+pub spec fn carries(part: [u8], audio: [u8], interval: Int, before: Int, after: Int) -> Bool {
+  audio_in(part, interval, before) == audio and room_after(part, interval, before) == after
+}
+
+// What's known of each part of a stream holds for the whole, if no block is divided.
+pub proof fn parts_join(first: [u8], second: [u8], interval: Int, room: Int) {
+  require room_after(first, interval, room) >= 0
+
+  claim audio_in(first + second, interval, room)
+    == audio_in(first, interval, room)
+      + audio_in(second, interval, room_after(first, interval, room))
+  claim room_after(first + second, interval, room)
+    == room_after(second, interval, room_after(first, interval, room))
+  decreases first.size
+
+  if first.size > 0 {
+    if room > 0 {
+      parts_join(first[1..], second, interval, room - 1)
+    } else {
+      parts_join(first[1 + 16 * Int(first[0])..], second, interval, interval)
+    }
+  }
 }
