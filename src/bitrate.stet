@@ -3,7 +3,10 @@
 pub type Seconds = Decimal(3)
 
 // In kbit/s. It has a fraction because uncompressed audio has rates such as 705.6.
-pub type Bitrate = Decimal(3) where it > 0, "has to be above 0"
+pub type Kilobits = Decimal(3)
+pub type Bitrate = Kilobits where it > 0, "has to be above 0"
+
+pub fn parse(text: Str) -> Bitrate? { Bitrate.of(try Kilobits.read(text)) }
 
 // Reads "M:SS" or "H:MM:SS", with up to three decimal places.
 pub fn parse_time(text: Str) -> Seconds? {

@@ -1,0 +1,67 @@
+// The lines that begin a stream: a status, some headers and a blank line.
+import ./bitrate { Bitrate }
+import ./framing { Interval }
+
+const interval_header = "icy-metaint"
+const bitrate_header = "icy-br"
+
+// `other_lines` are the status, and the headers that stay true when the interval changes.
+pub data Greeting { interval: Interval, other_lines: List<List<u8>> }
+
+pub table Problem | message: LogLine {
+  missing         | "the stream doesn't begin with a greeting such as \"ICY 200 OK\""
+  cut_short       | "the stream ends inside its greeting"
+  bad_interval    | "the greeting needs one icy-metaint header, of 1 or more"
+  encoded         | "the greeting has a Transfer-Encoding, which isn't supported"
+}
+
+pub Problem is Shown {
+  fn text(self) -> LogLine { @message }
+}
+
+pub fn Greeting.new(interval: Interval, rate: Bitrate?) -> Greeting {
+  var other_lines: List<List<u8>> = [concat(["ICY 200 OK"])]
+  if rate is some(known) {
+    other_lines.push(concat(["{bitrate_header}: {known.text().without_trailing_zeros()}"]))
+  }
+
+  Greeting { interval, other_lines }
+}
+
+pub fn Greeting.encode(self) -> List<u8> {
+  concat([@other_lines.join("\r\n"), "\r\n{interval_header}: {@interval}\r\n\r\n"])
+}
+
+// `is_start` needs no more than this, so bare audio is refused without a search for a line's end.
+pub const start_size = "HTTP/1.0 200".size
+
+pub fn is_start(bytes: [u8]) -> Bool {
+  ["ICY 200", "HTTP/1.0 200", "HTTP/1.1 200"].any(status => bytes.starts_with(status))
+}
+
+// Takes the lines before the blank one, without their endings.
+pub fn parse(lines: [List<u8>]) -> Greeting {
+  if not values(lines, "transfer-encoding").is_empty() { fail Problem.encoded }
+  [digits] = values(lines, interval_header) else fail Problem.bad_interval
+  number = digits.parse_digits(10) else fail Problem.bad_interval
+  Greeting {
+    interval: Interval.of(number) else fail Problem.bad_interval,
+    other_lines: lines.filter(
+      line => not (is_header(line, interval_header) or is_header(line, "content-length"))
+    ),
+  }
+}
+
+// Only the report uses this, so a rate that can't be read counts as unknown.
+pub fn Greeting.rate(self) -> Bitrate? {
+  [text] = values(@other_lines, bitrate_header) else return none
+  bitrate.parse(text)
+}
+
+fn is_header(line: [u8], name: Str) -> Bool { line.cut(':').0.trim().equals_no_case_ascii(name) }
+
+fn values(lines: [List<u8>], name: Str) -> List<Text> {
+  lines
+    .filter(line => is_header(line, name))
+    .map(line => (line.cut(':').1 else []).trim().utf8_lossy())
+}
