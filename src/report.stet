@@ -1,0 +1,53 @@
+// Tells the studio how late each label appears, and which cues aren't shown.
+import unicode
+import ./bitrate { Bitrate }
+import ./schedule { Fate, Outcome }
+
+// A table with a row for each cue, and then a summary. It has no final newline.
+pub fn render(outcomes: [Outcome], rate: Bitrate?) -> Text {
+  var rows: List<List<Text>> = [["cue at", "label at", "late by", "result", "cue"]]
+  rows += outcomes.map(outcome => row(outcome, rate))
+  unicode.format_table(rows, [:right, :right, :right, :left, :left]) + summary(outcomes, rate)
+}
+
+fn row(outcome: Outcome, rate: Bitrate?) -> List<Text> {
+  Outcome { cue, fate } = outcome
+  [
+    "{cue.at}",
+    if fate is :shown(at, _) { "{at}" } else { "-" },
+    if lateness(outcome) is some(bytes) { distance(bytes, rate) } else { "-" },
+    describe(fate),
+    "{cue.kind.word} {cue.title}",
+  ]
+}
+
+fn summary(outcomes: [Outcome], rate: Bitrate?) -> Text {
+  delays = outcomes.filter_map(lateness)
+  crowded = outcomes.count(outcome => outcome.fate is :too_close)
+  var text = "{delays.size} of {outcomes.size.with_noun("cue", "cues")} shown, {crowded} too close"
+  if delays.max() is some(worst) { text += ", at most {distance(worst, rate)} late" }
+  text
+}
+
+fn lateness(outcome: Outcome) -> Size? {
+  if outcome.fate is :shown(at, _) { at - outcome.cue.at } else { none }
+}
+
+fn distance(bytes: Size, rate: Bitrate?) -> Text {
+  if rate is some(known) and bitrate.playing_time(bytes, known) is some(time) {
+    "{bytes} B ({time} s)"
+  } else {
+    "{bytes} B"
+  }
+}
+
+fn describe(fate: Fate) -> Str {
+  match fate {
+    :shown(_, false) => "shown"
+    :shown(_, true) => "shortened"
+    :unchanged => "no change"
+    :too_close => "too close"
+    :no_room => "no room"
+    :after_last_block => "after last block"
+  }
+}

@@ -1,0 +1,33 @@
+import ./samples { chapter, note }
+
+test "each fate has its row" {
+  outcomes = [
+    Outcome { cue: chapter(0, "A"), fate: :too_close },
+    Outcome { cue: chapter(7, "B"), fate: :shown(10, false) },
+    Outcome { cue: chapter(11, "C"), fate: :shown(20, true) },
+    Outcome { cue: note(25, "1"), fate: :no_room },
+    Outcome { cue: chapter(35, "C"), fate: :unchanged },
+    Outcome { cue: note(41, "2"), fate: :after_last_block },
+  ]
+
+  expect render(outcomes, none) == """
+    cue at  label at  late by  result            cue
+         0         -        -  too close         chapter A
+         7        10      3 B  shown             chapter B
+        11        20      9 B  shortened         chapter C
+        25         -        -  no room           take 1
+        35         -        -  no change         chapter C
+        41         -        -  after last block  take 2
+    2 of 6 cues shown, 1 too close, at most 9 B late
+    """
+}
+
+test "with a bitrate, lateness is also a time" {
+  expect render([Outcome { cue: chapter(8000, "A"), fate: :shown(16_000, false) }], 128) == """
+    cue at  label at           late by  result  cue
+      8000     16000  8000 B (0.500 s)  shown   chapter A
+    1 of 1 cue shown, 0 too close, at most 8000 B (0.500 s) late
+    """
+}
+
+expect render([], none).ends_with("\n0 of 0 cues shown, 0 too close")
