@@ -1,6 +1,6 @@
 // What a player shows, and its text in the stream: StreamTitle='CHAPTER | TAKE';
 import unicode
-import ./cues
+import ./cues { Cue }
 import ./escaping
 
 // `note` is the take's title. Either title may be empty.
@@ -43,6 +43,19 @@ pub fn decode(bytes: [u8]) -> Label? {
   }
 
   Label { chapter: (try chapter.utf8()).trim(), note: (try note.utf8()).trim_prefix("|").trim() }
+}
+
+// The fewest cues that turn this label into `next`.
+pub fn Label.cues_to(self, next: Label, at: Size) -> List<Cue> {
+  var changes = List<Cue>()
+  is_new_chapter = next.chapter != @chapter
+  if is_new_chapter {
+    changes.push(Cue { at, kind: :chapter, title: next.chapter })
+  }
+
+  is_new_note = if is_new_chapter { not next.note.is_empty() } else { next.note != @note }
+  if is_new_note { changes.push(Cue { at, kind: :note, title: next.note }) }
+  changes
 }
 
 // Shortens the titles until the label's text fits. The note gets only what the chapter leaves.

@@ -7,11 +7,14 @@ import ./framing { Interval }
 import ./greeting { Greeting }
 import ./label { Capacity }
 import ./report
+import ./stream
 import ./weaver { Weaver }
 
 // Weaves chapter and take labels into an audio stream. AUDIO or STREAM may be - for standard input.
 type Command =
   | weave(audio: cli.FileOrDash, cues: cli.File, Weave)  // put a cue list into audio
+  | extract(stream: cli.FileOrDash, Output)  // list a stream's cues
+  | strip(stream: cli.FileOrDash, Output)  // remove the labels, which leaves the audio
 
 data Weave {
   interval: Interval = 8192,  // audio bytes between label blocks
@@ -20,7 +23,12 @@ data Weave {
   out: cli.File?,  // write here, and not to standard output
 }
 
+data Output {
+  out: cli.File?,  // write here, and not to standard output
+}
+
 Command is cli.Cli
+Output is cli.Cli { out as "-o --out FILE" }
 Weave is cli.Cli { bitrate as "--bitrate KBPS", out as "-o --out FILE" }
 
 fn weave(audio: Path?, cue_list: Path, options: Weave) {
@@ -40,6 +48,24 @@ fn weave(audio: Path?, cue_list: Path, options: Weave) {
   io.print_error(report.render(weaver.schedule.outcomes(), options.bitrate))
 }
 
+fn extract(source: Path?, out: Path?) {
+  refuse_overwrite(source, out)
+  var input = io.reader_or_stdin(source)
+  interval = stream.read_greeting(edit input).interval
+  io.save_or_print(out, write => {
+    stream.each_part(edit input, interval, part => if part is :cue(cue) { write(cue.line()) })
+  })
+}
+
+fn strip(source: Path?, out: Path?) {
+  refuse_overwrite(source, out)
+  var input = io.reader_or_stdin(source)
+  interval = stream.read_greeting(edit input).interval
+  io.save_or_print(out, write => {
+    stream.each_part(edit input, interval, part => if part is :audio(bytes) { write(bytes) })
+  })
+}
+
 fn refuse_overwrite(input: Path?, out: Path?) {
   if input is some(source) and out is some(target) and io.is_same_file(source, target) {
     fail cli.invalid("titleweave", "--out is one of the inputs")
@@ -49,6 +75,8 @@ fn refuse_overwrite(input: Path?, out: Path?) {
 fn run() {
   match cli.read<Command>("titleweave") {
     :weave(audio, cue_list, options) => weave(audio.path(), cue_list.path(), options)
+    :extract(source, options) => extract(source.path(), options.out?.path())
+    :strip(source, options) => strip(source.path(), options.out?.path())
   }
 }
 
@@ -56,6 +84,8 @@ fn main() -> u8 {
   run() catch failure {
     return match failure {
       cues.BadCue(e) => io.report(1, "titleweave: {e}")
+      greeting.Problem(e) => io.report(1, "titleweave: {e}")
+      stream.Damage(e) => io.report(1, "titleweave: {e}")
       io.Error(e) => io.report(2, "titleweave: {e}")
       cli.Error(e) => cli.report(e)
     }

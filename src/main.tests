@@ -1,7 +1,9 @@
 // These tests run the real main on a simulated machine.
+import tasks
+import ./samples { Glyph, title_of }
 import server/scenarios {
-  CommandResult, check_all_or_nothing, check_concurrent, read_file, run_command, start_command,
-  write_file,
+  CommandResult, check_all_or_nothing, check_concurrent, read_file, read_file_bytes, run_command,
+  start_command, write_file,
 }
 
 const audio = "aaaabbbbccccdd"
@@ -84,5 +86,89 @@ test "a reader that goes away ends the tool with 141" with scenarios {
     process = start_command("weave audio cues")
     process.close_output()
     expect process.wait_for_exit(1m) == 141
+  })
+}
+
+test "strip restores the audio, and extract lists the labels" with scenarios {
+  with_tool(() => {
+    expect run_command("strip woven") == CommandResult { stdout: audio }
+    expect run_command("extract -", input: woven)
+      == CommandResult { stdout: "4 chapter A\n12 take 2\n" }
+  })
+}
+
+test "a stream may arrive a byte at a time" with scenarios {
+  with_tool(() => {
+    process = start_command("strip - -o new")
+    for byte in woven.bytes {
+      process.type_bytes([byte])
+      _ = tasks.sleep(10ms)
+    }
+
+    process.close_input()
+    expect process.wait_for_exit(1m) == 0 and read_file("new") == audio
+  })
+}
+
+test "a stream may end before a block, but not inside one" with scenarios {
+  start = "ICY 200 OK\nicy-metaint:2\n\nab"
+  with_tool(() => {
+    expect run_command("strip -", input: start) == CommandResult { stdout: "ab" }
+    expect run_command("strip - -o audio", input: start + "\u{1}Stream")
+      == refusal(1, "the stream ends inside the block after 2 bytes of audio")
+    expect read_file("audio") == audio
+  })
+}
+
+test "what isn't a stream is refused" with scenarios {
+  with_tool(() => {
+    expect run_command("strip audio")
+      == refusal(1, "the stream doesn't begin with a greeting such as \"ICY 200 OK\"")
+    expect run_command("extract -", input: woven[..20])
+      == refusal(1, "the stream ends inside its greeting")
+    expect run_command("extract -", input: woven.replace("Title", "Tile"))
+      == refusal(1, "the block after 4 bytes of audio isn't a UTF-8 StreamTitle label")
+  })
+}
+
+test "a damaged stream is read or refused" (position: u8, new_byte: u8?) with scenarios {
+  var input = copy woven.bytes
+  index = Int(position) % input.size
+  if new_byte is some(byte) { input[index] = byte } else { input.truncate(index) }
+  with_tool(() => {
+    exit_code = run_command("strip - -o new", input: input).exit_code
+    expect exit_code == if read_file_bytes("new") is none { 1 } else { 0 }
+  })
+}
+
+type SmallInterval = Int where 1 <= it <= 6
+type SmallPosition = Int where 0 <= it <= 20
+data Recording { sound: List<u8>, marks: List<(SmallPosition, cues.Kind, List<Glyph>)> }
+
+// Replaces the files audio, cues and woven.
+fn Recording.weave(self, interval: Int) {
+  write_file("audio", @sound)
+  write_file(
+    "cues",
+    @marks.map(((at, kind, title)) => "{at} {kind.word} {title_of(title)}").join("\n"),
+  )
+  expect run_command("weave audio cues --interval {interval} -o woven").exit_code == 0
+}
+
+// Runs a command that should succeed, and returns the file that it writes.
+fn output_of(command: Str, file: Str = "new") -> List<u8> {
+  expect run_command("{command} -o {file}").exit_code == 0
+  read_file_bytes(file) else panic("the command wrote no file")
+}
+
+test "a stream comes apart into audio and cues that weave it again" (
+  recording: Recording,
+  interval: SmallInterval,
+) with scenarios {
+  with_tool(() => {
+    recording.weave(interval)
+    expect output_of("strip woven") == recording.sound
+    _ = output_of("extract woven", "found")
+    expect output_of("weave audio found --interval {interval}") == read_file_bytes("woven")
   })
 }
