@@ -15,6 +15,7 @@ type Command =
   | weave(audio: cli.FileOrDash, cues: cli.File, Weave)  // put a cue list into audio
   | extract(stream: cli.FileOrDash, Output)  // list a stream's cues
   | strip(stream: cli.FileOrDash, Output)  // remove the labels, which leaves the audio
+  | respace(stream: cli.FileOrDash, Respace)  // rewrite a stream for another interval
 
 data Weave {
   interval: Interval = 8192,  // audio bytes between label blocks
@@ -23,11 +24,18 @@ data Weave {
   out: cli.File?,  // write here, and not to standard output
 }
 
+data Respace {
+  interval: Interval,                          // audio bytes between label blocks
+  label_bytes: Capacity = label.max_capacity,  // the largest label that the player can hold
+  out: cli.File?,                              // write here, and not to standard output
+}
+
 data Output {
   out: cli.File?,  // write here, and not to standard output
 }
 
 Command is cli.Cli
+Respace is cli.Cli { out as "-o --out FILE" }
 Output is cli.Cli { out as "-o --out FILE" }
 Weave is cli.Cli { bitrate as "--bitrate KBPS", out as "-o --out FILE" }
 
@@ -66,6 +74,25 @@ fn strip(source: Path?, out: Path?) {
   })
 }
 
+fn respace(source: Path?, options: Respace) {
+  out = options.out?.path()
+  refuse_overwrite(source, out)
+  var input = io.reader_or_stdin(source)
+  received = stream.read_greeting(edit input)
+  var weaver = Weaver(options.interval, options.label_bytes)
+  io.save_or_print(out, write => {
+    write(Greeting { ..received, interval: options.interval }.encode())
+    stream.each_part(edit input, received.interval, part => match part {
+      :audio(bytes) => write(weaver.weave(bytes))
+      :cue(cue) => weaver.add_cue(cue)
+    })
+
+    write(weaver.finish())
+  })
+
+  io.print_error(report.render(weaver.schedule.outcomes(), received.rate()))
+}
+
 fn refuse_overwrite(input: Path?, out: Path?) {
   if input is some(source) and out is some(target) and io.is_same_file(source, target) {
     fail cli.invalid("titleweave", "--out is one of the inputs")
@@ -77,6 +104,7 @@ fn run() {
     :weave(audio, cue_list, options) => weave(audio.path(), cue_list.path(), options)
     :extract(source, options) => extract(source.path(), options.out?.path())
     :strip(source, options) => strip(source.path(), options.out?.path())
+    :respace(source, options) => respace(source.path(), options)
   }
 }
 

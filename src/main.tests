@@ -172,3 +172,48 @@ test "a stream comes apart into audio and cues that weave it again" (
     expect output_of("weave audio found --interval {interval}") == read_file_bytes("woven")
   })
 }
+
+test "respace moves each label to the next block, and reports what that costs" with scenarios {
+  stderr = """
+    cue at  label at        late by  result            cue
+         4         8  4 B (0.004 s)  shown             chapter A
+        12         -              -  after last block  take 2
+    1 of 2 cues shown, 0 too close, at most 4 B (0.004 s) late\n
+    """
+  stdout = "ICY 200 OK\r\nicy-br: 8\r\nicy-metaint: 8\r\n\r\naaaabbbb\u{1}StreamTitle='A';ccccdd"
+  with_tool(() => {
+    _ = output_of("weave audio cues --interval 4 --bitrate 8")
+    expect run_command("respace new --interval 8") == CommandResult { stdout, stderr }
+  })
+}
+
+test "respace fits labels to a smaller player" with scenarios {
+  with_tool(() => {
+    write_file("cues", "0 chapter Down the Rabbit-Hole\n0 take 1")
+    _ = output_of("weave audio cues --interval 4", "woven")
+    _ = output_of("respace woven --interval 5 --label-bytes 32")
+    expect run_command("extract new") == CommandResult { stdout: "5 chapter Down the Rabbi…\n" }
+  })
+}
+
+test "no command overwrites the stream that it reads" with scenarios {
+  with_tool(() => {
+    for command in ["extract", "strip", "respace --interval 9"] {
+      expect run_command("{command} woven -o woven").exit_code == 2 and read_file("woven") == woven
+    }
+  })
+}
+
+test "respacing keeps the audio, and is the same as extracting and weaving" (
+  recording: Recording,
+  first: SmallInterval,
+  second: SmallInterval,
+) with scenarios {
+  with_tool(() => {
+    recording.weave(first)
+    respaced = output_of("respace woven --interval {second}", "respaced")
+    expect output_of("strip respaced") == recording.sound
+    _ = output_of("extract woven", "found")
+    expect output_of("weave audio found --interval {second}") == respaced
+  })
+}
