@@ -178,7 +178,7 @@ test "respace moves each label to the next block, and reports what that costs" w
     cue at  label at        late by  result            cue
          4         8  4 B (0.004 s)  shown             chapter A
         12         -              -  after last block  take 2
-    1 of 2 cues shown, 0 too close, at most 4 B (0.004 s) late\n
+    1 of 2 cues shown, 1 after last block, at most 4 B (0.004 s) late\n
     """
   stdout = "ICY 200 OK\r\nicy-br: 8\r\nicy-metaint: 8\r\n\r\naaaabbbb\u{1}StreamTitle='A';ccccdd"
   with_tool(() => {

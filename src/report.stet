@@ -23,8 +23,12 @@ fn row(outcome: Outcome, rate: Bitrate?) -> List<Text> {
 
 fn summary(outcomes: [Outcome], rate: Bitrate?) -> Text {
   delays = outcomes.filter_map(lateness)
-  crowded = outcomes.count(outcome => outcome.fate is :too_close)
-  var text = "{delays.size} of {outcomes.size.with_noun("cue", "cues")} shown, {crowded} too close"
+  var text = "{delays.size.with_commas()} of {outcomes.size.with_noun("cue", "cues")} shown"
+  for fate in [Fate.too_close, Fate.no_room, Fate.unchanged, Fate.after_last_block] {
+    count = outcomes.count(outcome => outcome.fate == fate)
+    if count > 0 { text += ", {count.with_commas()} {describe(fate)}" }
+  }
+
   if delays.max() is some(worst) { text += ", at most {distance(worst, rate)} late" }
   text
 }
@@ -45,9 +49,9 @@ fn describe(fate: Fate) -> Str {
   match fate {
     :shown(_, false) => "shown"
     :shown(_, true) => "shortened"
-    :unchanged => "no change"
+    :unchanged => "unchanged"
     :too_close => "too close"
-    :no_room => "no room"
+    :no_room => "without room"
     :after_last_block => "after last block"
   }
 }

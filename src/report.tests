@@ -15,10 +15,10 @@ test "each fate has its row" {
          0         -        -  too close         chapter A
          7        10      3 B  shown             chapter B
         11        20      9 B  shortened         chapter C
-        25         -        -  no room           take 1
-        35         -        -  no change         chapter C
+        25         -        -  without room      take 1
+        35         -        -  unchanged         chapter C
         41         -        -  after last block  take 2
-    2 of 6 cues shown, 1 too close, at most 9 B late
+    2 of 6 cues shown, 1 too close, 1 without room, 1 unchanged, 1 after last block, at most 9 B late
     """
 }
 
@@ -26,8 +26,8 @@ test "with a bitrate, lateness is also a time" {
   expect render([Outcome { cue: chapter(8000, "A"), fate: :shown(16_000, false) }], 128) == """
     cue at  label at           late by  result  cue
       8000     16000  8000 B (0.500 s)  shown   chapter A
-    1 of 1 cue shown, 0 too close, at most 8000 B (0.500 s) late
+    1 of 1 cue shown, at most 8000 B (0.500 s) late
     """
 }
 
-expect render([], none).ends_with("\n0 of 0 cues shown, 0 too close")
+expect render([], none).ends_with("\n0 of 0 cues shown")
