@@ -13,6 +13,15 @@
 4. Quotes and separators in my titles come back as I wrote them.
 5. A label always fits its block, and a shortened title ends on a whole character.
 6. The report accounts for every cue: how late it appears, or why it doesn't.
-7. A run that fails leaves my files as they were.
+7. A run that fails never leaves me a half-written `--out` file.
 
 ## Other rules
+- Cues may be listed in any order. At one position, chapters come before takes, and otherwise the later line wins.
+- A time that falls between two bytes goes to the later one. Times count from the file's first byte, so a tag or a header counts as audio.
+- A title loses the spaces and tabs at its ends. It may hold a tab, but no other control character. An empty title clears the chapter or the take.
+- The first block comes after a whole interval, so a cue at 0 is one interval late. Audio that ends on a whole interval is followed by a block. Audio is never padded to make one.
+- A stream that's read may end anywhere but inside its greeting or a block. So one that was cut off in its audio can't be told from a shorter one.
+- A greeting begins with `ICY 200`, `HTTP/1.0 200` or `HTTP/1.1 200`, and has one `icy-metaint` and no `Transfer-Encoding`. `respace` keeps its other headers, apart from `Content-Length`.
+- A block that isn't a UTF-8 `StreamTitle` stops every command, even `strip`, since it's the only sign that bytes were lost. Fields after the title, such as `StreamUrl`, are dropped.
+- In another program's label, the first bare `|` is taken to separate a chapter from a take.
+- `--out` may not be an input that the command line names. Standard output may hold part of the result after a failure.
