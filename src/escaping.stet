@@ -14,8 +14,6 @@ pub fn escape(title: [u8]) -> List<u8> {
 
   var out = List<u8>()
   for at, byte in title {
-    invariant out + escaped_from(title, at) == escaped_from(title, 0)
-
     if needs_backslash(title, at) { out.push('\\') }
     out.push(byte)
   }

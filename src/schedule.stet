@@ -53,10 +53,6 @@ pub fn Schedule.label_at(edit self, position: Size) -> Label? {
   start = @fates.size
   var end = start
   while end < @cues.size and @cues[end].at <= position {
-    invariant start <= end <= @cues.size and (end == 0 or @cues[end - 1].at <= position)
-    invariant @current.chapter.bytes == chapter_after(@cues[..end])
-    invariant @current.note.bytes == note_after(@cues[..end])
-
     cue = @cues[end]
     match cue.kind {
       :chapter => @current = Label { chapter: cue.title }

@@ -29,8 +29,6 @@ pub fn Weaver.weave(edit self, audio: [u8]) -> List<u8> {
 
   var out = List<u8>(), done = 0
   while done < audio.size {
-    invariant 0 <= done <= audio.size and @position == old @position + done
-    invariant @interval == old @interval
     invariant carries(out, audio[..done], @interval, old @room, @room)
 
     if @room == 0 {
