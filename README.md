@@ -55,12 +55,12 @@ It's ICY (SHOUTcast) metadata. A greeting, `ICY 200 OK` with `icy-metaint: N`, e
 ## What's proved, and what's tested
 
 Proved, for calls that return:
-- Removing the blocks from what the weaver returns leaves exactly the audio that it was given, and what the reader picks out as audio is exactly the stream's audio.
+- Removing the blocks from what the weaver returns leaves exactly the audio that it was given, and what the splitter picks out as audio is exactly the stream's audio.
 - The label that's chosen for a position is made from the latest chapter and take up to there, and from no later cue. None is chosen exactly when it hasn't changed. Putting that label in the block at that position is only tested.
 - A take never crowds out or shortens a chapter title.
 - An escaped title reads back unchanged, whatever it holds. Joining two into a label, and splitting them again, is only tested.
 - A shortened title is the start of the original and an ellipsis. That it fits, and keeps accents and emoji whole, is only tested.
 - Every scheduled cue gets a result, and none is reported as shown before its position. Which result it gets is otherwise only tested.
-- A time becomes the first byte position that isn't before it.
+- A time that's accepted becomes the first byte position that isn't before it.
 
-Also only tested: reading cue lists and greetings, extracting cues, the report's text, the commands that join all these parts, and that a crash or a failing disk leaves the `--out` file either as it was or complete.
+Also only tested: reading cue lists, times and greetings, feeding the splitter, extracting cues, the report's text, the commands that join all these parts, and that a crash or a failing disk leaves the `--out` file either as it was or complete.

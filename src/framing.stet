@@ -31,7 +31,11 @@ pub data Piece { content: Content, size: Size }
 // Tells audio from blocks as a stream arrives. `room` is how much audio precedes the next block.
 pub type Splitter { pub readonly interval: Interval, pub readonly room: Int } where room >= 0
 
-pub fn Splitter.new(interval: Interval) -> Splitter { Splitter { interval, room: interval } }
+pub fn Splitter.new(interval: Interval) -> Splitter {
+  claim result.interval == interval and result.room == interval
+
+  Splitter { interval, room: interval }
+}
 
 // Says what `unread` begins with, and moves past that. Returns none if it needs more bytes.
 pub fn Splitter.next(edit self, unread: [u8]) -> Piece? {

@@ -33,6 +33,8 @@ pub fn Schedule.new(capacity: Capacity) -> Schedule { Schedule { capacity } }
 pub fn Schedule.add(edit self, take cue: Cue) {
   require @cues.is_empty() or @cues[@cues.size - 1].at <= cue.at
 
+  claim @cues == old @cues + [old cue]
+
   @cues.push(cue)
 }
 

@@ -16,6 +16,8 @@ pub type Weaver {
 } where room >= 0
 
 pub fn Weaver.new(interval: Interval, capacity: Capacity) -> Weaver {
+  claim result.interval == interval and result.room == interval and result.position == 0
+
   Weaver { interval, room: interval, schedule: Schedule(capacity) }
 }
 
