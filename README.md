@@ -63,4 +63,4 @@ Proved, for calls that return:
 - Every scheduled cue gets a result, and none is reported as shown before its position. Which result it gets is otherwise only tested.
 - A time that's accepted becomes the first byte position that isn't before it.
 
-Also only tested: reading cue lists, times and greetings, feeding the splitter, extracting cues, the report's text, the commands that join all these parts, and that a crash or a failing disk leaves the `--out` file either as it was or complete.
+Also only tested: reading cue lists, times and greetings, feeding the splitter, extracting cues, the report's text, the commands that join all these parts, and that a crash or a failing disk leaves any command's `--out` file either as it was or complete.

@@ -39,6 +39,9 @@ Respace is cli.Cli { out as "-o --out FILE" }
 Output is cli.Cli { out as "-o --out FILE" }
 Weave is cli.Cli { bitrate as "--bitrate KBPS", out as "-o --out FILE" }
 
+// No command writes a file except by the one call that saves all of it or nothing.
+claim never uses files except [files.read, io.save_or_print]
+
 fn weave(audio: Path?, cue_list: Path, options: Weave) {
   out = options.out?.path()
   refuse_overwrite(audio, out)

@@ -75,6 +75,32 @@ test "whatever fails, the output is the old one or the new one" with scenarios {
   with_tool(() => check_all_or_nothing("weave audio cues --interval 5 -o woven"))
 }
 
+test "whatever fails in a command that reads a stream, its output is old or new" with scenarios {
+  command = each("extract", "strip", "respace --interval 5")
+  with_tool(() => {
+    write_file("earlier", "an earlier result")
+    check_all_or_nothing("{command} woven -o earlier")
+  })
+}
+
+test "whatever fails, a new output is whole or isn't there" with scenarios {
+  command = each("weave audio cues", "extract woven", "strip woven", "respace woven --interval 5")
+  with_tool(() => check_all_or_nothing("{command} -o new"))
+}
+
+test "a stream that's damaged near its end leaves the output alone" with scenarios {
+  command = each("extract", "strip", "respace --interval 50000")
+
+  // There's enough audio that some of it is written before the damage is found.
+  start = "ICY 200 OK\nicy-metaint: 100000\n\n{"a".repeat(100_000)}\u{1}StreamTitle='A';"
+  with_tool(() => {
+    write_file("damaged", start + "b".repeat(100_000) + "\u{1}Stream")
+    expect run_command("{command} damaged -o woven")
+      == refusal(1, "the stream ends inside the block after 200000 bytes of audio")
+    expect read_file("woven") == woven
+  })
+}
+
 test "two commands at once act as if one ran after the other" with scenarios {
   with_tool(() => {
     check_concurrent("weave audio cues --interval 5 -o woven", "weave audio cues -o woven")
