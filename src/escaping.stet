@@ -23,11 +23,15 @@ pub fn escape(title: [u8]) -> List<u8> {
 
 // The size of the longest start of `title` that takes no more than `room` bytes once it's escaped.
 pub fn fitting_size(title: [u8], room: Size) -> Size {
-  claim result <= title.size
+  claim result <= title.size and result == longest_start(title, room)
 
   var used = 0
   for at in 0..title.size {
+    invariant used == escaped_size(title[..at]) and used <= room
+
     used += if needs_backslash(title, at) { 2 } else { 1 }
+    proof longest_start_is_longest(title, room, at)
+    proof longest_start_is_longest(title, room, at + 1)
     if used > room { return at }
   }
 
@@ -80,6 +84,46 @@ pub spec fn escaped_from(title: [u8], at: Int) -> [u8] {
 
   byte = title.get(at) else return []
   (if is_special(title, at) { ['\\', byte] } else { [byte] }) + escaped_from(title, at + 1)
+}
+
+// How many bytes a title takes once it's escaped.
+pub spec fn escaped_size(title: [u8]) -> Int {
+  claim result >= title.size
+
+  if title.is_empty() { return 0 }
+  escaped_size(title[..title.size - 1]) + if is_special(title, title.size - 1) { 2 } else { 1 }
+}
+
+pub proof fn size_is_right(title: [u8], at: Int) {
+  require 0 <= at <= title.size
+
+  claim escaped_size(title[..at]) + escaped_from(title, at).size == escaped_size(title)
+  decreases title.size - at
+
+  if at < title.size {
+    size_is_right(title, at + 1)
+    prove title[..at + 1][..at] == title[..at]
+  }
+}
+
+pub spec fn longest_start(title: [u8], room: Int) -> Int {
+  claim 0 <= result <= title.size
+
+  if title.is_empty() or escaped_size(title) <= room { return title.size }
+  longest_start(title[..title.size - 1], room)
+}
+
+// Every start up to the longest one fits, and no other does.
+pub proof fn longest_start_is_longest(title: [u8], room: Int, size: Int) {
+  require 0 <= size <= title.size, room >= 0
+
+  claim (size <= longest_start(title, room)) == (escaped_size(title[..size]) <= room)
+  claim escaped_size(title[..size]) <= escaped_size(title)
+  decreases title.size
+
+  if size < title.size {
+    longest_start_is_longest(title[..title.size - 1], room, size)
+  }
 }
 
 pub spec fn ends_title(text: [u8]) -> Bool { text is [] | ['|', ..] | ['\'', ';', ..] }

@@ -1,7 +1,7 @@
 // What a player shows, and its text in the stream: StreamTitle='CHAPTER | TAKE';
 import unicode
 import ./cues { Cue }
-import ./escaping
+import ./escaping { escaped_from, escaped_size }
 
 // `note` is the take's title. Either title may be empty.
 pub data Label { chapter: Text = "", note: Text = "" }
@@ -18,6 +18,8 @@ const closing = "';"
 const ellipsis = "…"
 
 pub fn Label.encode(self) -> List<u8> {
+  claim result == text_of(@chapter, @note)
+
   var text = concat([opening, escaping.escape(@chapter)])
   if not @note.is_empty() { text += concat([separator, escaping.escape(@note)]) }
   text.extend(closing)
@@ -60,6 +62,23 @@ pub fn Label.cues_to(self, next: Label, at: Size) -> List<Cue> {
 
 // Shortens the titles until the label's text fits. The note gets only what the chapter leaves.
 pub fn Label.fitted(self, capacity: Capacity) -> Label {
+  spec spare = capacity - text_of(@chapter, "").size
+
+  // It fits the player, and nothing is cut that didn't have to be.
+  claim text_of(result.chapter, result.note).size <= capacity
+  claim if text_of(@chapter, @note).size <= capacity { result == self }
+  claim if spare >= 0 { result.chapter == @chapter }
+
+  // A title that's cut keeps all the characters that fit. A note goes only if none of them does.
+  claim if spare < 0 {
+    result.chapter.bytes == kept_of(@chapter, capacity - text_of("", "").size) + "…".bytes
+  }
+
+  claim if spare >= 0 and text_of(@chapter, @note).size > capacity {
+    kept = kept_of(@note, spare - " | ".size)
+    result.note.bytes == if kept.is_empty() { [] } else { kept + "…".bytes }
+  }
+
   claim is_start_of(result.chapter, @chapter)
   claim result.note.is_empty() or is_start_of(result.note, @note)
 
@@ -68,10 +87,15 @@ pub fn Label.fitted(self, capacity: Capacity) -> Label {
 
   room = capacity - opening.size - closing.size
   chapter = shorten(@chapter, room)
+  proof size_of_text(@chapter, "")
+  proof size_of_text(@chapter, @note)
+  proof size_of_text(chapter, "")
+  proof escaping.size_is_right(chapter, 0)
   if chapter != @chapter { return Label { chapter } }
   left = Size.of(room - escaping.escape(chapter).size - separator.size)
     else return Label { chapter }
   note = shorten(@note, left)
+  proof size_of_text(chapter, note)
 
   // An ellipsis by itself says nothing, and may not fit.
   is_lost = note == ellipsis and (@note != ellipsis or left < ellipsis.size)
@@ -82,16 +106,50 @@ pub fn Label.fitted(self, capacity: Capacity) -> Label {
 // them fits, the result is just the ellipsis.
 fn shorten(title: Str, room: Size) -> Text {
   claim is_start_of(result, title)
+  claim result.bytes
+    == if escaped_size(title) <= room { title.bytes } else { kept_of(title, room) + "…".bytes }
+  claim escaped_size(result) <= room or (room < 3 and result == "…")
 
+  proof escaping.longest_start_is_longest(title, room, title.size)
   if escaping.fitting_size(title, room) == title.size { return title }
   end = unicode.grapheme_start(title, escaping.fitting_size(title, max(room - ellipsis.size, 0)))
+  proof escaping.longest_start_is_longest(title, max(room - 3, 0), end)
+  proof ellipsis_takes_three(title.bytes[..end])
   title[..end] + ellipsis
 }
 
-// True if `shown` is the title, or its first bytes and then an ellipsis.
+// A label's text in the stream.
+pub spec fn text_of(chapter: [u8], note: [u8]) -> [u8] {
+  "StreamTitle='".bytes
+    + escaped_from(chapter, 0)
+    + (if note.is_empty() { [] } else { " | ".bytes + escaped_from(note, 0) })
+    + "';".bytes
+}
+
+// The characters of a title that fit in `room` bytes with an ellipsis after them. The unicode
+// library says where a character begins.
+spec fn kept_of(title: Str, room: Int) -> [u8] {
+  title.bytes[..unicode.grapheme_start(title, escaping.longest_start(title, max(room - 3, 0)))]
+}
+
+// True if `shown` is the title, or its first whole code points and then an ellipsis.
 spec fn is_start_of(shown: [u8], title: [u8]) -> Bool {
   kept = shown.size - 3
-  shown == title or (kept >= 0 and shown[..kept].is_prefix_of(title) and shown[kept..] == "…".bytes)
+  shown == title or (title.is_boundary(kept) and shown == title[..kept] + "…".bytes)
+}
+
+proof fn size_of_text(chapter: [u8], note: [u8]) {
+  claim text_of(chapter, note).size
+    == 15 + escaped_size(chapter) + if note.is_empty() { 0 } else { 3 + escaped_size(note) }
+
+  escaping.size_is_right(chapter, 0)
+  escaping.size_is_right(note, 0)
+}
+
+proof fn ellipsis_takes_three(kept: [u8]) {
+  claim escaped_size(kept + "…".bytes) == escaped_size(kept) + 3 by {
+    unfold escaped_size(kept + "…".bytes) 3
+  }
 }
 
 // A chapter title is shown the same, whatever note goes with it.
