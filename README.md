@@ -58,7 +58,8 @@ Proved, for calls that return:
 - Removing the blocks from what the weaver returns leaves exactly the audio that it was given, and what the splitter picks out as audio is exactly the stream's audio.
 - The label that's chosen for a position is made from the latest chapter and take up to there, and from no later cue. None is chosen exactly when it hasn't changed. Putting that label in the block at that position is only tested.
 - A take never crowds out or shortens a chapter title.
-- An escaped title reads back unchanged, whatever it holds. Joining two into a label, and splitting them again, is only tested.
+- A label reads back with the same chapter and take, whole or shortened, for any titles that a cue list can give.
+- A cue list that's accepted comes out in playing order, with chapters first at a tie.
 - A fitted label fits `--label-bytes`, and one that already fits is left whole. A shortened title is the start of the original and an ellipsis. It's cut at the start of the character in which the room runs out, and never inside a code point. The unicode library says where a character starts, so that accents and emoji stay whole is only tested.
 - Every scheduled cue gets a result, and none is reported as shown before its position. Which result it gets is otherwise only tested.
 - A time that's accepted becomes the first byte position that isn't before it.

@@ -27,6 +27,18 @@ pub BadCue is Shown {
 // Returns the cues in playing order. At one position, chapters come before takes, so that a take
 // belongs to the chapter that starts with it. Other ties keep the order of their lines.
 pub fn parse(list: [u8], rate: Bitrate? = none) -> List<Cue> {
+  claim if succeeds {
+    every cue in result { is_title(cue.title) }
+  }
+
+  claim if succeeds {
+    every i in 1..result.size {
+      (first, second) = (result[i - 1], result[i])
+      first.at < second.at
+        or (first.at == second.at and not (first.kind is :note and second.kind is :chapter))
+    }
+  }
+
   var found = List<Cue>(), line_number = 0
   for bytes in (list.strip_prefix("\u{feff}") else list).split('\n') {
     line_number += 1
@@ -40,10 +52,14 @@ pub fn parse(list: [u8], rate: Bitrate? = none) -> List<Cue> {
 }
 
 fn parse_line(bytes: [u8], rate: Bitrate?) -> Cue {
+  proved require bytes.is_empty() or not bytes[bytes.size - 1].is_space()
+  claim if succeeds { is_title(result.title) }
+
   line = bytes.utf8() else fail Problem.not_utf8
   if has_control_character(line) { fail Problem.control_character }
   (position, rest) = first_word(line)
   (word, title) = first_word(rest)
+  proof printable_cut(line, line.size - title.size)
   at = parse_position(position, rate)
   kind = Kind.all.first_where(kind => kind.word == word) else fail Problem.bad_kind
   Cue { at, kind, title }
@@ -52,6 +68,9 @@ fn parse_line(bytes: [u8], rate: Bitrate?) -> Cue {
 const blank = ascii_set(" \t")
 
 fn first_word(text: Str) -> (Str, Str) {
+  claim result.1.size <= text.size and result.1.bytes == text.bytes[text.size - result.1.size..]
+  claim result.1.is_empty() or not result.1[0].is_space()
+
   end = text.find_in(blank) else text.size
   (text[..end], text[end..].trim_start())
 }
@@ -64,9 +83,37 @@ fn parse_position(text: Str, rate: Bitrate?) -> Size {
 
 // A title can't have one, since it could end a line or pass for padding. Tabs are allowed.
 pub fn has_control_character(text: Str) -> Bool {
+  claim result == not is_printable(text)
+
+  prove text.char_list().map(c => Int(u32(c))) == utf8_chars(text)
+  prove text.char_list() == text.chars.remaining()
   text.chars.any(c => c != '\t' and (c < ' ' or '\u{7f}' <= c <= '\u{9f}'))
 }
 
 pub fn Cue.line(self) -> Text {
   if @title.is_empty() { "{@at} {@kind.word}\n" } else { "{@at} {@kind.word} {@title}\n" }
+}
+
+// What a cue list can give as a title.
+pub spec fn is_title(text: [u8]) -> Bool { is_printable(text) and text.trim() == text }
+
+pub spec fn is_printable(text: [u8]) -> Bool {
+  is_utf8(text) and every c in utf8_chars(text) { c == 9 or 0x20 <= c < 0x7f or c >= 0xa0 }
+}
+
+pub proof fn printable_join(first: [u8], second: [u8]) {
+  require is_printable(first), is_printable(second)
+
+  claim is_printable(first + second)
+
+  utf8_join(first, second)
+  utf8_chars_join(first, second)
+}
+
+pub proof fn printable_cut(text: [u8], at: Int) {
+  require is_printable(text), text.is_boundary(at)
+
+  claim is_printable(text[..at]) and is_printable(text[at..])
+
+  utf8_chars_cut(text, at)
 }

@@ -2,6 +2,7 @@
 //
 // Other players show a label as it stands, so we escape as little as we can: a backslash, a bar,
 // and a semicolon only after a quote, where it would end the label.
+import ./cues { is_printable }
 
 fn needs_backslash(title: [u8], at: Int) -> Bool {
   require 0 <= at < title.size
@@ -73,6 +74,37 @@ proof fn reads_back_from(title: [u8], at: Int, rest: [u8]) {
   decreases title.size - at
 
   if at < title.size { reads_back_from(title, at + 1, rest) }
+}
+
+pub proof fn space_is_not_escaped(title: [u8], at: Int) {
+  require 0 <= at <= title.size
+
+  claim escaped_from(title + [' '], at) == escaped_from(title, at) + [' ']
+  decreases title.size - at
+
+  if at < title.size { space_is_not_escaped(title, at + 1) }
+}
+
+// A backslash only ever goes between two characters, so escaping leaves valid text valid.
+pub proof fn stays_printable(title: [u8], at: Int) {
+  require 0 <= at <= title.size, is_printable(title)
+
+  claim is_printable(title[..at] + escaped_from(title, at))
+  decreases title.size - at
+
+  if at < title.size {
+    stays_printable(title, at + 1)
+    later = title[..at + 1] + escaped_from(title, at + 1)
+    if is_special(title, at) {
+      cues.printable_cut(later, at)
+      prove is_printable(['\\'])
+      cues.printable_join(later[..at], ['\\'])
+      cues.printable_join(later[..at] + ['\\'], later[at..])
+      prove title[..at] + escaped_from(title, at) == later[..at] + ['\\'] + later[at..]
+    } else {
+      prove title[..at] + escaped_from(title, at) == later
+    }
+  }
 }
 
 spec fn is_special(title: [u8], at: Int) -> Bool {

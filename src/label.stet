@@ -1,7 +1,7 @@
 // What a player shows, and its text in the stream: StreamTitle='CHAPTER | TAKE';
 import unicode
-import ./cues { Cue }
-import ./escaping { escaped_from, escaped_size }
+import ./cues { Cue, is_printable, is_title }
+import ./escaping { after_title, escaped_from, escaped_size, title_in }
 
 // `note` is the take's title. Either title may be empty.
 pub data Label { chapter: Text = "", note: Text = "" }
@@ -28,12 +28,25 @@ pub fn Label.encode(self) -> List<u8> {
 
 // Returns none if the bytes aren't a label. Fields after the title, such as StreamUrl, are skipped.
 pub fn decode(bytes: [u8]) -> Label? {
+  claim if is_plain_label(bytes) {
+    result is some(found)
+      and found.chapter.bytes == title_in(bytes[13..]).trim()
+      and found.note.bytes == plain_note(after_title(bytes[13..])).trim()
+  }
+
   if cues.has_control_character(try bytes.utf8()) { return none }
   (chapter, after_chapter) = escaping.read_title(try bytes.strip_prefix(opening))
   var note = List<u8>(), rest = after_chapter
 
   // Another program may have written several bars. Only the first is the separator.
   while rest.strip_prefix("|") is some(after_bar) {
+    invariant if is_plain_label(bytes) {
+      (rest == after_chapter and note.is_empty())
+        or (after_chapter.starts_with("|")
+          and rest == "';".bytes
+          and note == "|".bytes + plain_note(after_chapter))
+    }
+
     (part, after_part) = escaping.read_title(after_bar)
     note += concat(["|", part])
     rest = after_part
@@ -126,6 +139,19 @@ pub spec fn text_of(chapter: [u8], note: [u8]) -> [u8] {
     + "';".bytes
 }
 
+// A label with at most one separator, and no other field.
+spec fn is_plain_label(text: [u8]) -> Bool {
+  if not (is_printable(text) and text.starts_with("StreamTitle='")) { return false }
+  rest = after_title(text[13..])
+  is_utf8(title_in(text[13..]))
+    and is_utf8(plain_note(rest))
+    and (if rest is ['|', ..] { after_title(rest[1..]) } else { rest }) == "';".bytes
+}
+
+spec fn plain_note(rest: [u8]) -> [u8] {
+  if rest is ['|', ..] { title_in(rest[1..]) } else { [] }
+}
+
 // The characters of a title that fit in `room` bytes with an ellipsis after them. The unicode
 // library says where a character begins.
 spec fn kept_of(title: Str, room: Int) -> [u8] {
@@ -157,4 +183,95 @@ pub proof fn note_never_shortens_chapter(a: Label, b: Label, capacity: Capacity)
   require a.chapter == b.chapter
 
   claim a.fitted(capacity).chapter == b.fitted(capacity).chapter
+}
+
+// Whatever quotes and separators its titles hold, a label reads back unchanged.
+pub proof fn label_reads_back(label: Label) {
+  require is_title(label.chapter), is_title(label.note)
+
+  claim decode(label.encode()) == label
+
+  text_is_printable(label.chapter, label.note)
+  text_comes_apart(label.chapter, label.note)
+  padding_is_trimmed(label.chapter)
+  padding_is_trimmed(label.note)
+  utf8_join(label.chapter, " ")
+  utf8_join(" ", label.note)
+}
+
+proof fn text_is_printable(chapter: [u8], note: [u8]) {
+  require is_printable(chapter), is_printable(note)
+
+  claim is_printable(text_of(chapter, note))
+
+  escaping.stays_printable(chapter, 0)
+  escaping.stays_printable(note, 0)
+  prove is_printable("StreamTitle='") and is_printable(" | ") and is_printable("';")
+  start = "StreamTitle='".bytes + escaped_from(chapter, 0)
+  middle = if note.is_empty() { [] } else { " | ".bytes + escaped_from(note, 0) }
+  cues.printable_join("StreamTitle='", escaped_from(chapter, 0))
+  cues.printable_join(" | ", escaped_from(note, 0))
+  cues.printable_join(start, middle)
+  cues.printable_join(start + middle, "';")
+}
+
+// The spaces around the separator are read as part of the titles.
+proof fn text_comes_apart(chapter: [u8], note: [u8]) {
+  spec body = text_of(chapter, note)[13..]
+  spec rest = after_title(body)
+
+  claim text_of(chapter, note).starts_with("StreamTitle='")
+  claim if note.is_empty() {
+    title_in(body) == chapter and rest == "';".bytes
+  } else {
+    title_in(body) == chapter + [' ']
+      and rest is ['|', ..]
+      and title_in(rest[1..]) == [' '] + note
+      and after_title(rest[1..]) == "';".bytes
+  }
+
+  if note.is_empty() {
+    prove body == escaped_from(chapter, 0) + "';".bytes
+    escaping.title_reads_back(chapter, "';")
+  } else {
+    second = escaped_from(note, 0) + "';".bytes
+    tail = ['|', ' '] + second
+    escaping.space_is_not_escaped(chapter, 0)
+    prove body == escaped_from(chapter + [' '], 0) + tail
+    escaping.title_reads_back(chapter + [' '], tail)
+    escaping.title_reads_back(note, "';")
+    prove tail[1..] == [' '] + second
+    prove title_in([' '] + second) == [' '] + title_in(second)
+    prove after_title([' '] + second) == after_title(second)
+  }
+}
+
+proof fn padding_is_trimmed(title: [u8]) {
+  require title.trim() == title
+
+  claim (title + [' ']).trim() == title and ([' '] + title).trim() == title
+}
+
+// Shortening leaves titles that read back too.
+pub proof fn fitted_label_reads_back(label: Label, capacity: Capacity) {
+  require is_title(label.chapter), is_title(label.note)
+
+  claim decode(label.fitted(capacity).encode()) == label.fitted(capacity)
+
+  fitted = label.fitted(capacity)
+  start_is_title(fitted.chapter, label.chapter)
+  if not fitted.note.is_empty() { start_is_title(fitted.note, label.note) }
+  label_reads_back(fitted)
+}
+
+proof fn start_is_title(shown: [u8], title: [u8]) {
+  require is_start_of(shown, title), is_title(title)
+
+  claim is_title(shown)
+
+  if shown != title {
+    cues.printable_cut(title, shown.size - 3)
+    prove is_printable("…")
+    cues.printable_join(title[..shown.size - 3], "…")
+  }
 }
