@@ -62,6 +62,14 @@ pub fn decode(bytes: [u8]) -> Label? {
 
 // The fewest cues that turn this label into `next`.
 pub fn Label.cues_to(self, next: Label, at: Size) -> List<Cue> {
+  claim @after(result) == next
+  claim every cue in result { cue.at == at }
+  claim result.is_empty() == (next == self)
+
+  // They're in the order that a cue list is sorted into, so they can be woven again.
+  claim result.size <= 1
+    or (result is [first, second] and first.kind is :chapter and second.kind is :note)
+
   var changes = List<Cue>()
   is_new_chapter = next.chapter != @chapter
   if is_new_chapter {
@@ -129,6 +137,15 @@ fn shorten(title: Str, room: Size) -> Text {
   proof escaping.longest_start_is_longest(title, max(room - 3, 0), end)
   proof ellipsis_takes_three(title.bytes[..end])
   title[..end] + ellipsis
+}
+
+// What a run of cues makes of this label. A chapter clears the take, and a take keeps the chapter.
+pub spec fn Label.after(self, passed: [Cue]) -> Label {
+  last = passed.last() else return self
+  match last.kind {
+    :chapter => Label { chapter: last.title }
+    :note => Label { chapter: @after(passed[..passed.size - 1]).chapter, note: last.title }
+  }
 }
 
 // A label's text in the stream.

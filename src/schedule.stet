@@ -25,8 +25,7 @@ pub type Schedule {
   }
   claim @fates.size <= @cues.size
   claim every i, fate in @fates { is_never_early(@cues[i], fate) }
-  claim @current.chapter.bytes == chapter_after(@cues[..@fates.size])
-  claim @current.note.bytes == note_after(@cues[..@fates.size])
+  claim @current == Label {}.after(@cues[..@fates.size])
 
 pub fn Schedule.new(capacity: Capacity) -> Schedule { Schedule { capacity } }
 
@@ -113,16 +112,4 @@ pub fn Schedule.outcomes(self) -> List<Outcome> {
 
 spec fn is_never_early(cue: Cue, fate: Fate) -> Bool {
   if fate is :shown(at, _) { cue.at <= at } else { true }
-}
-
-// The title of the latest chapter, however many takes have followed it.
-spec fn chapter_after(passed: [Cue]) -> [u8] {
-  last = passed.last() else return []
-  if last.kind is :chapter { last.title.bytes } else { chapter_after(passed[..passed.size - 1]) }
-}
-
-// A take lasts until the next cue of either kind.
-spec fn note_after(passed: [Cue]) -> [u8] {
-  last = passed.last() else return []
-  if last.kind is :note { last.title.bytes } else { [] }
 }
