@@ -56,7 +56,7 @@ It's ICY (SHOUTcast) metadata. A greeting, `ICY 200 OK` with `icy-metaint: N`, e
 
 Proved, for calls that return:
 - Removing the blocks from what the weaver returns leaves exactly the audio that it was given, and what the splitter picks out as audio is exactly the stream's audio.
-- The label that's chosen for a position is made from the latest chapter and take up to there, and from no later cue. None is chosen exactly when it hasn't changed. Putting that label in the block at that position is only tested.
+- The weaver returns exactly the stream that src/plan.stet describes, however the audio and the cues arrive. Each block has the latest chapter and take up to its position, fitted to the player, and is empty exactly when that label hasn't changed. A cue leaves no trace in the stream before its position. That cues reach the weaver in order and in time is checked on every call.
 - A take never crowds out or shortens a chapter title.
 - A label reads back with the same chapter and take, whole or shortened, for any titles that a cue list can give.
 - A cue list that's accepted comes out in playing order, with chapters first at a tie.

@@ -10,6 +10,7 @@ pub fn put_block(edit out: List<u8>, text: [u8]) {
   require text.size <= 255 * unit
 
   claim (old out).is_prefix_of(out) and is_block(out[(old out).size..])
+  claim out == old out + block_of(text)
 
   units = text.size.ceil_div(unit)
   out.push(u8(units))
@@ -74,6 +75,11 @@ pub fn Splitter.next(edit self, unread: [u8]) -> Piece? {
   if unread.size < size { return none }
   @room = @interval
   Piece { content: :block, size }
+}
+
+pub spec fn block_of(text: [u8]) -> [u8] {
+  units = (text.size + 15) / 16
+  [u8(units % 256)] + text + repeated_byte(0, 16 * units - text.size)
 }
 
 pub spec fn is_block(bytes: [u8]) -> Bool {

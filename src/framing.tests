@@ -1,21 +1,21 @@
-fn block_of(text: [u8]) -> List<u8> {
+fn written(text: [u8]) -> List<u8> {
   var out = List<u8>()
   put_block(edit out, text)
   out
 }
 
-expect block_of("") == [0]
-expect block_of("abc") == concat([[1], "abc", [0; 13]])
-expect [16, 17, 4080].map(size => block_of("x".repeat(size)).size) == [17, 33, 4081]
+expect written("") == [0]
+expect written("abc") == concat([[1], "abc", [0; 13]])
+expect [16, 17, 4080].map(size => written("x".repeat(size)).size) == [17, 33, 4081]
 
 test "a block's text reads back" {
   text = "x".repeat(each(0, 1, 15, 16, 17, 4080))
-  expect block_text(block_of(text)) == text.bytes
+  expect block_text(written(text)) == text.bytes
 }
 
 test "the splitter waits for the whole of a block" {
   var splitter = Splitter(3)
-  block = block_of("hi")
+  block = written("hi")
   expect splitter.next("") is none
   expect splitter.next("ab") == Piece { content: :audio, size: 2 }
   expect splitter.next(concat(["c", block])) == Piece { content: :audio, size: 1 }

@@ -83,23 +83,12 @@ pub fn Label.cues_to(self, next: Label, at: Size) -> List<Cue> {
 
 // Shortens the titles until the label's text fits. The note gets only what the chapter leaves.
 pub fn Label.fitted(self, capacity: Capacity) -> Label {
-  spec spare = capacity - text_of(@chapter, "").size
-
   // It fits the player, and nothing is cut that didn't have to be.
   claim text_of(result.chapter, result.note).size <= capacity
   claim if text_of(@chapter, @note).size <= capacity { result == self }
-  claim if spare >= 0 { result.chapter == @chapter }
+  claim if text_of(@chapter, "").size <= capacity { result.chapter == @chapter }
 
-  // A title that's cut keeps all the characters that fit. A note goes only if none of them does.
-  claim if spare < 0 {
-    result.chapter.bytes == kept_of(@chapter, capacity - text_of("", "").size) + "…".bytes
-  }
-
-  claim if spare >= 0 and text_of(@chapter, @note).size > capacity {
-    kept = kept_of(@note, spare - " | ".size)
-    result.note.bytes == if kept.is_empty() { [] } else { kept + "…".bytes }
-  }
-
+  claim result.titles() == @shown_in(capacity)
   claim is_start_of(result.chapter, @chapter)
   claim result.note.is_empty() or is_start_of(result.note, @note)
 
@@ -148,6 +137,19 @@ pub spec fn Label.after(self, passed: [Cue]) -> Label {
   }
 }
 
+// The label that the cues up to this position ask for, before it's fitted to a player.
+pub spec fn asked_for(list: [Cue], position: Int) -> Label {
+  Label {}.after(list.filter(cue => cue.at <= position))
+}
+
+pub proof fn asked_for_by_first(list: [Cue], position: Int, count: Int) {
+  require 0 <= count <= list.size, every i, cue in list { (i < count) == (cue.at <= position) }
+
+  claim asked_for(list, position) == Label {}.after(list[..count])
+
+  prove list.filter(cue => cue.at <= position) == list[..count]
+}
+
 // A label's text in the stream.
 pub spec fn text_of(chapter: [u8], note: [u8]) -> [u8] {
   "StreamTitle='".bytes
@@ -167,6 +169,25 @@ spec fn is_plain_label(text: [u8]) -> Bool {
 
 spec fn plain_note(rest: [u8]) -> [u8] {
   if rest is ['|', ..] { title_in(rest[1..]) } else { [] }
+}
+
+// A label as claims see it.
+pub spec data Titles { chapter: List<u8> = [], note: List<u8> = [] }
+
+pub spec fn Label.titles(self) -> Titles { Titles { chapter: @chapter.bytes, note: @note.bytes } }
+
+// A title that's cut keeps all the characters that fit. A note goes only if none of them does.
+pub spec fn Label.shown_in(self, capacity: Capacity) -> Titles {
+  opaque
+
+  if text_of(@chapter, @note).size <= capacity { return @titles() }
+  spare = capacity - text_of(@chapter, "").size
+  if spare < 0 {
+    return Titles { chapter: kept_of(@chapter, capacity - text_of("", "").size) + "…".bytes }
+  }
+
+  kept = kept_of(@note, spare - " | ".size)
+  Titles { chapter: @chapter.bytes, note: if kept.is_empty() { [] } else { kept + "…".bytes } }
 }
 
 // The characters of a title that fit in `room` bytes with an ellipsis after them. The unicode

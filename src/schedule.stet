@@ -26,6 +26,7 @@ pub type Schedule {
   claim @fates.size <= @cues.size
   claim every i, fate in @fates { is_never_early(@cues[i], fate) }
   claim @current == Label {}.after(@cues[..@fates.size])
+  claim @showing.titles() == @current.shown_in(@capacity)
 
 pub fn Schedule.new(capacity: Capacity) -> Schedule { Schedule { capacity } }
 
@@ -33,6 +34,7 @@ pub fn Schedule.add(edit self, take cue: Cue) {
   require @cues.is_empty() or @cues[@cues.size - 1].at <= cue.at
 
   claim @cues == old @cues + [old cue]
+  claim @fates == old @fates and @showing == old @showing and @capacity == old @capacity
 
   @cues.push(cue)
 }
@@ -42,7 +44,7 @@ pub fn Schedule.label_at(edit self, position: Size) -> Label? {
   require @fates.is_empty() or @cues[@fates.size - 1].at <= position
 
   // The label is made from all the cues up to this position, and from no later one.
-  claim @cues == old @cues
+  claim @cues == old @cues and @capacity == old @capacity
   claim every i, cue in @cues { (i < @fates.size) == (cue.at <= position) }
   claim @showing
     == if @fates.size > old @fates.size { @current.fitted(@capacity) } else { old @showing }
