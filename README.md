@@ -57,11 +57,11 @@ It's ICY (SHOUTcast) metadata. A greeting, `ICY 200 OK` with `icy-metaint: N`, e
 Proved, for calls that return:
 - Removing the blocks from what the weaver returns leaves exactly the audio that it was given, and what the splitter picks out as audio is exactly the stream's audio.
 - The weaver returns exactly the stream that src/plan.stet describes, however the audio and the cues arrive. Each block has the latest chapter and take up to its position, fitted to the player, and is empty exactly when that label hasn't changed. A cue leaves no trace in the stream before its position. That cues reach the weaver in order and in time is checked on every call.
-- A take never crowds out or shortens a chapter title.
+- A take never hides, delays or shortens a chapter title: each block leaves the player with the chapter that it would have without any takes.
 - A label reads back with the same chapter and take, whole or shortened, for any titles that a cue list can give.
 - A cue list that's accepted comes out in playing order, with chapters first at a tie.
 - A fitted label fits `--label-bytes`, and one that already fits is left whole. A shortened title is the start of the original and an ellipsis. It's cut at the start of the character in which the room runs out, and never inside a code point. The unicode library says where a character starts, so that accents and emoji stay whole is only tested.
-- Every scheduled cue gets a result, and none is reported as shown before its position. Which result it gets is otherwise only tested.
+- Every cue that the weaver is given gets one result, which agrees with the stream as the table above says. A cue that's shown has its own title in the first block at or after its position.
 - A time that's accepted becomes the first byte position that isn't before it.
 
 Also only tested: reading cue lists, times and greetings, feeding the splitter, extracting cues, the report's text, the commands that join all these parts, and that a crash or a failing disk leaves any command's `--out` file either as it was or complete.

@@ -1,6 +1,6 @@
 // What a player shows, and its text in the stream: StreamTitle='CHAPTER | TAKE';
 import unicode
-import ./cues { Cue, is_printable, is_title }
+import ./cues { Cue, Kind, is_printable, is_title }
 import ./escaping { after_title, escaped_from, escaped_size, title_in }
 
 // `note` is the take's title. Either title may be empty.
@@ -173,6 +173,10 @@ spec fn plain_note(rest: [u8]) -> [u8] {
 
 // A label as claims see it.
 pub spec data Titles { chapter: List<u8> = [], note: List<u8> = [] }
+
+pub spec fn Titles.of(self, kind: Kind) -> [u8] {
+  if kind is :chapter { @chapter } else { @note }
+}
 
 pub spec fn Label.titles(self) -> Titles { Titles { chapter: @chapter.bytes, note: @note.bytes } }
 

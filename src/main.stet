@@ -56,7 +56,7 @@ fn weave(audio: Path?, cue_list: Path, options: Weave) {
     write(weaver.finish())
   })
 
-  io.print_error(report.render(weaver.schedule.outcomes(), options.bitrate))
+  io.print_error(report.render(weaver.outcomes(), options.bitrate))
 }
 
 fn extract(source: Path?, out: Path?) {
@@ -93,7 +93,7 @@ fn respace(source: Path?, options: Respace) {
     write(weaver.finish())
   })
 
-  io.print_error(report.render(weaver.schedule.outcomes(), received.rate()))
+  io.print_error(report.render(weaver.outcomes(), received.rate()))
 }
 
 fn refuse_overwrite(input: Path?, out: Path?) {

@@ -3,6 +3,7 @@
 import ./cues { Cue }
 import ./framing { block_of }
 import ./label { Capacity, Titles, text_of }
+import ./schedule { Fate, is_fate_in_block, is_replaced }
 
 pub spec data Plan { cues: List<Cue>, interval: Int, capacity: Capacity } where interval >= 1
 
@@ -28,6 +29,22 @@ pub spec fn Plan.label_at(self, block: Int) -> Titles {
   if block <= 0 { Titles {} } else { label.asked_for(@cues, block).shown_in(@capacity) }
 }
 
+// The first block at or after a position.
+pub spec fn Plan.block_for(self, at: Int) -> Int {
+  claim result % @interval == 0 and result - @interval < max(at, 1) <= result
+
+  max(at, 1).ceil_div(@interval) * @interval
+}
+
+// True if this is what to report of the cue at index `i`, when the audio reaches its block.
+pub spec fn Plan.is_fate(self, i: Int, fate: Fate) -> Bool {
+  require 0 <= i < @cues.size
+
+  block = @block_for(@cues[i].at)
+  if is_replaced(@cues, i, block) { return fate is :too_close }
+  is_fate_in_block(fate, @cues[i], @label_at(block), not @text_at(block).is_empty(), block)
+}
+
 pub spec fn Plan.adding(self, cue: Cue) -> Plan { Plan { ..self, cues: @cues + [cue] } }
 
 // A cue leaves no trace in the stream until the audio has reached it.
@@ -50,6 +67,24 @@ pub proof fn earlier_label_stays(plan: Plan, cue: Cue, block: Int) {
   claim plan.adding(cue).label_at(block) == plan.label_at(block)
 }
 
+pub proof fn block_for_is_first(plan: Plan, at: Int, block: Int) {
+  require block % plan.interval == 0
+
+  claim (plan.block_for(at) <= block) == (block > 0 and at <= block)
+  claim (plan.block_for(at) < block + plan.interval) == (plan.block_for(at) <= block)
+}
+
+pub proof fn earlier_fate_stays(plan: Plan, cue: Cue, i: Int, fate: Fate) {
+  require 0 <= i < plan.cues.size, plan.block_for(plan.cues[i].at) < cue.at
+
+  claim plan.adding(cue).is_fate(i, fate) == plan.is_fate(i, fate)
+
+  block = plan.block_for(plan.cues[i].at)
+  earlier_label_stays(plan, cue, block)
+  earlier_label_stays(plan, cue, block - plan.interval)
+  prove is_replaced(plan.cues + [cue], i, block) == is_replaced(plan.cues, i, block)
+}
+
 // Audio that reaches no block is passed on as it is.
 pub proof fn run_is_plain(plan: Plan, audio: [u8], run: [u8], next_block: Int) {
   require next_block % plan.interval == 0, run.size > 0
@@ -64,4 +99,38 @@ pub proof fn run_is_plain(plan: Plan, audio: [u8], run: [u8], next_block: Int) {
   prove (audio + run)[..audio.size + run.size - 1] == audio + run[..run.size - 1]
 
   if run.size > 1 { run_is_plain(plan, audio, run[..run.size - 1], next_block) }
+}
+
+// A cue that isn't too close has its own title in the label that's due, and not another cue's.
+pub proof fn title_is_its_own(list: [Cue], i: Int, block: Int) {
+  require 0 <= i < list.size, list[i].at <= block, not is_replaced(list, i, block)
+
+  claim label.asked_for(list, block).titles().of(list[i].kind) == list[i].title.bytes
+  decreases list.size
+
+  earlier = list[..list.size - 1]
+  prove list == earlier + [list[list.size - 1]]
+  if i < earlier.size { title_is_its_own(earlier, i, block) }
+}
+
+// At every block, the player shows the chapter that it would if there were no takes at all.
+pub proof fn takes_never_affect_chapter(plan: Plan, block: Int) {
+  spec without_takes = Plan { ..plan, cues: plan.cues.filter(cue => cue.kind is :chapter) }
+
+  claim plan.label_at(block).chapter == without_takes.label_at(block).chapter
+
+  chapter_ignores_takes(plan.cues, block)
+  unfold label.asked_for(plan.cues, block).shown_in(plan.capacity)
+  unfold label.asked_for(without_takes.cues, block).shown_in(plan.capacity)
+}
+
+proof fn chapter_ignores_takes(list: [Cue], block: Int) {
+  claim label.asked_for(list, block).chapter
+    == label.asked_for(list.filter(cue => cue.kind is :chapter), block).chapter
+  decreases list.size
+
+  if list.last() is some(last) {
+    prove list == list[..list.size - 1] + [last]
+    chapter_ignores_takes(list[..list.size - 1], block)
+  }
 }

@@ -1,6 +1,6 @@
 // Decides which label each block carries, and what becomes of each cue.
 import ./cues { Cue }
-import ./label { Capacity, Label }
+import ./label { Capacity, Label, Titles }
 
 pub type Fate =
   | shown(at: Size, is_shortened: Bool)
@@ -53,6 +53,16 @@ pub fn Schedule.label_at(edit self, position: Size) -> Label? {
   claim (result is none) == (@showing == old @showing)
   claim if result is some(sent) { sent == @showing }
 
+  // Each cue that it reaches gets its fate, and earlier ones keep theirs.
+  claim (old @fates).is_prefix_of(@fates)
+  claim every i in old @fates.size..@fates.size {
+    if is_replaced(@cues, i, position) {
+      @fates[i] is :too_close
+    } else {
+      is_fate_in_block(@fates[i], @cues[i], @showing.titles(), result is not none, position)
+    }
+  }
+
   start = @fates.size
   var end = start
   while end < @cues.size and @cues[end].at <= position {
@@ -68,6 +78,12 @@ pub fn Schedule.label_at(edit self, position: Size) -> Label? {
   if end == start { return none }
   fitted = @current.fitted(@capacity)
   is_news = fitted != @showing
+  prove every i in start..end {
+    is_replaced(@cues, i, position) == is_replaced(@cues[start..end], i - start, position)
+  } by {
+    replaced_among_due(@cues, start, end, i, position)
+  }
+
   @fates.append(fates_of(@cues[start..end], fitted, is_news, position))
   @showing = fitted
   if is_news { @showing } else { none }
@@ -75,7 +91,17 @@ pub fn Schedule.label_at(edit self, position: Size) -> Label? {
 
 // What becomes of the cues that compete for one block, whose label is `fitted`.
 fn fates_of(due: [Cue], fitted: Label, is_news: Bool, position: Size) -> List<Fate> {
+  proved require every cue in due { cue.at <= position }
+
   claim result.size == due.size
+  claim every i, fate in result {
+    if is_replaced(due, i, position) {
+      fate is :too_close
+    } else {
+      is_fate_in_block(fate, due[i], fitted.titles(), is_news, position)
+    }
+  }
+
   claim every fate in result {
     if fate is :shown(at, _) { at == position }
   }
@@ -105,6 +131,7 @@ pub fn Schedule.outcomes(self) -> List<Outcome> {
   // Every cue is accounted for, and none appeared before its position.
   claim result.map(outcome => outcome.cue) == @cues
   claim every outcome in result { is_never_early(outcome.cue, outcome.fate) }
+  claim every i, outcome in result { outcome.fate == (@fates.get(i) else :after_last_block) }
 
   List.filled_by(@cues.size, i => Outcome {
     cue: @cues[i],
@@ -114,4 +141,40 @@ pub fn Schedule.outcomes(self) -> List<Outcome> {
 
 spec fn is_never_early(cue: Cue, fate: Fate) -> Bool {
   if fate is :shown(at, _) { cue.at <= at } else { true }
+}
+
+// True if a later cue takes over by this block. A chapter replaces any cue, and a take only a take.
+pub spec fn is_replaced(list: [Cue], i: Int, block: Int) -> Bool {
+  require 0 <= i < list.size
+
+  any j in i + 1..list.size {
+    list[j].at <= block and (list[j].kind is :chapter or list[i].kind is :note)
+  }
+}
+
+// What's reported of a cue that isn't replaced. After its block, the player shows `shown`.
+// `is_sent` says that the block isn't empty.
+pub spec fn is_fate_in_block(
+  fate: Fate,
+  cue: Cue,
+  shown: Titles,
+  is_sent: Bool,
+  block: Int,
+) -> Bool {
+  title = shown.of(cue.kind)
+  is_left_out = cue.kind is :note and title.is_empty() and not cue.title.is_empty()
+  match fate {
+    :shown(at, is_shortened) =>
+      is_sent and not is_left_out and at == block and is_shortened == (title != cue.title.bytes)
+    :unchanged => not is_sent and not is_left_out
+    :no_room => is_left_out
+    :too_close | :after_last_block => false
+  }
+}
+
+proof fn replaced_among_due(list: [Cue], start: Int, end: Int, i: Int, block: Int) {
+  require 0 <= start <= i < end <= list.size
+  require every j in end..list.size { list[j].at > block }
+
+  claim is_replaced(list, i, block) == is_replaced(list[start..end], i - start, block)
 }

@@ -3,7 +3,7 @@ import ./cues { Cue }
 import ./framing { Interval, audio_in, carries }
 import ./label { Capacity }
 import ./plan { Plan }
-import ./schedule { Schedule }
+import ./schedule { Outcome, Schedule }
 
 // `position` counts the audio so far, and `room` is how much more precedes the next block.
 //
@@ -26,6 +26,7 @@ pub type Weaver {
   }
   claim @schedule.showing.titles() == @plan().label_at(@last_block())
   claim @written + @held_back() == @plan().stream(@audio)
+  claim every i, fate in @schedule.fates { @plan().is_fate(i, fate) }
 
 pub spec fn Weaver.plan(self) -> Plan {
   Plan { cues: @schedule.cues, interval: @interval, capacity: @schedule.capacity }
@@ -59,6 +60,11 @@ pub fn Weaver.add_cue(edit self, take cue: Cue) {
   }
 
   proof if @position < cue.at { plan.cue_is_never_early(@plan(), cue, @audio) }
+  prove every i, fate in @schedule.fates { @plan().adding(cue).is_fate(i, fate) } by {
+    plan.block_for_is_first(@plan(), @schedule.cues[i].at, @last_block())
+    plan.earlier_fate_stays(@plan(), cue, i, fate)
+  }
+
   @schedule.add(cue)
 }
 
@@ -109,6 +115,28 @@ pub fn Weaver.finish(edit self) -> List<u8> {
   out
 }
 
+// What became of each cue. Call this once the stream is finished.
+pub fn Weaver.outcomes(self) -> List<Outcome> {
+  require @room > 0
+
+  claim result.map(outcome => outcome.cue) == @plan().cues
+  claim every i, outcome in result {
+    if @plan().block_for(outcome.cue.at) > @audio.size {
+      outcome.fate is :after_last_block
+    } else {
+      @plan().is_fate(i, outcome.fate)
+    }
+  }
+
+  prove every i, cue in @schedule.cues {
+    (@plan().block_for(cue.at) <= @position) == (i < @schedule.fates.size)
+  } by {
+    plan.block_for_is_first(@plan(), cue.at, @last_block())
+  }
+
+  @schedule.outcomes()
+}
+
 fn Weaver.put_block(edit self, edit out: List<u8>) {
   require @room == 0
 
@@ -125,6 +153,13 @@ fn Weaver.put_block(edit self, edit out: List<u8>) {
   }
 
   proof label.asked_for_by_first(@schedule.cues, @position, @schedule.fates.size)
+  prove every i in old @schedule.fates.size..@schedule.fates.size {
+    @plan().block_for(@schedule.cues[i].at) == @position
+  } by {
+    plan.block_for_is_first(@plan(), @schedule.cues[i].at, @position)
+    plan.block_for_is_first(@plan(), @schedule.cues[i].at, @position - @interval)
+  }
+
   @written = proof_only(@written + block)
   @room = @interval
 }
