@@ -22,7 +22,10 @@ pub fn put_block(edit out: List<u8>, text: [u8]) {
 pub fn block_text(block: [u8]) -> [u8] {
   require not block.is_empty()
 
+  claim result == unpadded(block[1..])
+
   padded = block[1..]
+  proof unpadded_ends_at(padded, (padded.find_last_where(byte => byte != 0) else -1) + 1)
   if padded.find_last_where(byte => byte != 0) is some(last) { padded[..=last] } else { [] }
 }
 
@@ -43,6 +46,13 @@ pub fn Splitter.next(edit self, unread: [u8]) -> Piece? {
   claim @interval == old @interval
   claim if result is none { @room == old @room }
   claim if result is some(piece) { 1 <= piece.size <= unread.size }
+
+  claim if result is some(piece) {
+    match piece.content {
+      :audio => @room == old @room - piece.size
+      :block => old @room == 0 and is_block(unread[..piece.size]) and @room == @interval
+    }
+  }
 
   // It only waits for a first byte, or for the rest of a block.
   claim (result is none)
@@ -120,6 +130,74 @@ pub spec fn room_after(stream: [u8], interval: Int, room: Int) -> Int {
 // distances from the next block.
 pub spec fn carries(part: [u8], audio: [u8], interval: Int, before: Int, after: Int) -> Bool {
   audio_in(part, interval, before) == audio and room_after(part, interval, before) == after
+}
+
+pub spec fn unpadded(padded: [u8]) -> [u8] {
+  if padded.last() == 0 { unpadded(padded[..padded.size - 1]) } else { padded }
+}
+
+pub proof fn unpadded_ends_at(padded: [u8], end: Int) {
+  require 0 <= end <= padded.size, end == 0 or padded[end - 1] != 0
+  require every i in end..padded.size { padded[i] == 0 }
+
+  claim unpadded(padded) == padded[..end]
+  decreases padded.size
+
+  if end < padded.size { unpadded_ends_at(padded[..padded.size - 1], end) }
+}
+
+// A block's text, and how much audio precedes it.
+pub spec data Notice { at: Int, text: List<u8> }
+
+// The blocks in `stream` that aren't empty, if it begins after `position` bytes of audio.
+pub spec fn notices_in(stream: [u8], interval: Int, room: Int, position: Int) -> [Notice] {
+  decreases stream.size
+
+  first = stream.first() else return []
+  if room > 0 {
+    return notices_in(stream[1..], interval, room - 1, position + 1)
+  }
+
+  size = 1 + 16 * Int(first)
+  if stream.size < size { return [] }
+  notice_of(unpadded(stream[1..size]), position)
+    + notices_in(stream[size..], interval, interval, position)
+}
+
+pub spec fn notice_of(text: [u8], at: Int) -> [Notice] {
+  if text.is_empty() { [] } else { [Notice { at, text }] }
+}
+
+pub proof fn audio_has_no_notices(audio: [u8], interval: Int, room: Int, position: Int) {
+  require audio.size <= room
+
+  claim notices_in(audio, interval, room, position) == []
+  decreases audio.size
+
+  if audio.size > 0 {
+    audio_has_no_notices(audio[1..], interval, room - 1, position + 1)
+  }
+}
+
+pub proof fn notices_join(first: [u8], second: [u8], interval: Int, room: Int, position: Int) {
+  require room_after(first, interval, room) >= 0
+
+  claim notices_in(first + second, interval, room, position)
+    == notices_in(first, interval, room, position) + notices_in(
+      second,
+      interval,
+      room_after(first, interval, room),
+      position + audio_in(first, interval, room).size,
+    )
+  decreases first.size
+
+  if first.size > 0 {
+    if room > 0 {
+      notices_join(first[1..], second, interval, room - 1, position + 1)
+    } else {
+      notices_join(first[1 + 16 * Int(first[0])..], second, interval, interval, position)
+    }
+  }
 }
 
 // What's known of each part of a stream holds for the whole, if no block is divided.

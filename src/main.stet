@@ -64,7 +64,7 @@ fn extract(source: Path?, out: Path?) {
   var input = io.reader_or_stdin(source)
   interval = stream.read_greeting(edit input).interval
   io.save_or_print(out, write => {
-    stream.each_part(edit input, interval, part => if part is :cue(cue) { write(cue.line()) })
+    _ = stream.each_part(edit input, interval, part => if part is :cue(cue) { write(cue.line()) })
   })
 }
 
@@ -73,7 +73,7 @@ fn strip(source: Path?, out: Path?) {
   var input = io.reader_or_stdin(source)
   interval = stream.read_greeting(edit input).interval
   io.save_or_print(out, write => {
-    stream.each_part(edit input, interval, part => if part is :audio(bytes) { write(bytes) })
+    _ = stream.each_part(edit input, interval, part => if part is :audio(bytes) { write(bytes) })
   })
 }
 
@@ -85,7 +85,7 @@ fn respace(source: Path?, options: Respace) {
   var weaver = Weaver(options.interval, options.label_bytes)
   io.save_or_print(out, write => {
     write(Greeting { ..received, interval: options.interval }.encode())
-    stream.each_part(edit input, received.interval, part => match part {
+    _ = stream.each_part(edit input, received.interval, part => match part {
       :audio(bytes) => write(weaver.weave(bytes))
       :cue(cue) => weaver.add_cue(cue)
     })

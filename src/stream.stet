@@ -1,9 +1,12 @@
 // Reads a woven stream as it arrives.
+part proofs/stream
+
 import io
+import system
 import ./cues { Cue }
-import ./framing { Interval, Splitter }
+import ./framing { Interval, Notice, Splitter, audio_in, notices_in, room_after }
 import ./greeting { Greeting }
-import ./label { Label }
+import ./label { Label, asked_for }
 
 // A cue's position is where its label appears.
 pub type Part = audio([u8]) | cue(Cue)
@@ -31,33 +34,150 @@ pub fn read_greeting(edit input: io.Reader) -> Greeting {
   }
 }
 
+// For the proofs, all that has been passed on.
+pub spec data Passed { audio: List<u8> = [], cues: List<Cue> = [] }
+
 // Passes on all that follows the greeting, in order. A block that isn't a label stops it, because
 // bytes have probably been lost, and then audio can no longer be told from labels.
-pub fn each_part<E>(edit input: io.Reader, interval: Interval, handle: fn(Part) fails E) {
+pub fn each_part<E>(
+  edit input: io.Reader,
+  interval: Interval,
+  handle: fn(Part) fails E,
+) -> ProofOnly<Passed> {
+  spec start = (old input).position()
+
+  claim never uses files except [files.read, handle]
+
+  // However the bytes arrive, it passes on all that they hold, and only refuses real damage.
+  claim every contents: List<u8> {
+    if succeeds and is_reading(old input, contents) {
+      is_all_of(result, contents[start..], interval)
+    }
+  }
+
+  claim every contents: List<u8> {
+    if fails Damage and is_reading(old input, contents) { is_damaged(contents[start..], interval) }
+  }
+
   var splitter = Splitter(interval), showing = Label {}, position: Size = 0
+  var passed: ProofOnly<Passed> = proof_only(Passed {})
+  spec var taken: [u8] = []
+  proof nothing_is_read(interval)
   while input.fill(1) > 0 {
+    invariant input.name == (old input).name and input.end == (old input).end
+    invariant splitter.interval == interval and position == passed.audio.size
+    invariant input.position() == start + taken.size
+    invariant every contents: List<u8> {
+      if is_reading(old input, contents) { taken.is_prefix_of(contents[start..]) }
+    }
+
+    invariant has_read(passed, taken, interval, splitter.room, showing)
+
+    spec room = splitter.room
     piece = splitter.next(input.buffered()) else {
       wanted = input.buffered().size + 1
-      if input.fill(wanted) < wanted { fail Damage.cut_short(position) }
-      continue
+      if input.fill(wanted) >= wanted { continue }
+      proof cut_block_is_damage(passed, taken, interval, showing, input.buffered())
+      prove every contents: List<u8> {
+        if is_reading(old input, contents) { contents[start..] == taken + input.buffered() }
+      }
+
+      fail Damage.cut_short(position)
     }
 
     bytes = input.buffered()[..piece.size]
     match piece.content {
       :audio => {
-        handle(:audio(bytes))
+        proof audio_is_read(passed, taken, interval, room, showing, bytes)
+        pass_on(:audio(bytes), handle, edit passed)
         position += bytes.size
       }
       :block => {
         text = framing.block_text(bytes)
+        proof if text.is_empty() { block_is_read(passed, taken, interval, showing, bytes, []) }
         if not text.is_empty() {
-          next = label.decode(text) else fail Damage.not_a_label(position)
-          for cue in showing.cues_to(next, position) { handle(:cue(cue)) }
+          next = label.decode(text) else {
+            prove every contents: List<u8> {
+              if is_reading(old input, contents) { is_damaged(contents[start..], interval) }
+            } by {
+              bad_block_is_damage(passed, taken, interval, showing, bytes, contents[start..])
+            }
+
+            fail Damage.not_a_label(position)
+          }
+
+          changes = showing.cues_to(next, position)
+          proof block_is_read(passed, taken, interval, showing, bytes, changes)
+          spec earlier = passed
+          for i, cue in changes {
+            invariant passed.audio == earlier.audio and passed.cues == earlier.cues + changes[..i]
+
+            pass_on(:cue(cue), handle, edit passed)
+          }
+
           showing = next
         }
       }
     }
 
+    spec taken = taken + bytes
     input.skip(piece.size)
   }
+
+  proof all_is_read(passed, taken, interval, splitter.room, showing)
+  prove every contents: List<u8> {
+    if is_reading(old input, contents) { contents[start..] == taken }
+  }
+
+  passed
+}
+
+// Every call of `handle` is made here, so that `passed` is a true record of them.
+fn pass_on<E>(part: Part, handle: fn(Part) fails E, edit passed: ProofOnly<Passed>) {
+  // A cue comes right after the audio that precedes it.
+  proved require if part is :cue(cue) { cue.at == passed.audio.size }
+
+  handle(part)
+  passed = proof_only(
+    match part {
+      :audio(bytes) => Passed { ..passed, audio: passed.audio + bytes }
+      :cue(cue) => Passed { ..passed, cues: passed.cues + [cue] }
+    }
+  )
+}
+
+// True if these are the input's bytes, as far as every read of it can tell.
+spec fn is_reading(input: io.Reader, contents: [u8]) -> Bool {
+  io.holds(input.name, contents)
+    and input.end == system.no_limit
+    and input.position() <= contents.size
+}
+
+// The audio is exactly the stream's, and so are the labels that the cues make.
+spec fn is_all_of(passed: Passed, stream: [u8], interval: Int) -> Bool {
+  opaque
+
+  room_after(stream, interval, interval) >= 0
+    and passed.audio == audio_in(stream, interval, interval)
+    and rebuilds(passed.cues, notices_in(stream, interval, interval, 0))
+}
+
+// The cues up to each label's position make that label, and each cue is at a label.
+spec fn rebuilds(list: [Cue], notices: [Notice]) -> Bool {
+  (every notice in notices { reads_as(notice.text, asked_for(list, notice.at)) })
+    and every cue in list {
+      any notice in notices { notice.at == cue.at }
+    }
+}
+
+// It ends inside a block, or has one that isn't a label.
+spec fn is_damaged(stream: [u8], interval: Int) -> Bool {
+  opaque
+
+  room_after(stream, interval, interval) < 0
+    or any notice in notices_in(stream, interval, interval, 0) { reads_as(notice.text, none) }
+}
+
+spec fn reads_as(text: [u8], found: Label?) -> Bool {
+  text.size <= label.max_capacity and label.decode(text) == found
 }

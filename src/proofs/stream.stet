@@ -1,0 +1,144 @@
+// The invariant of each_part's loop, and a lemma for each way through that loop.
+part of stream
+
+// `passed` is all of the bytes that have been `taken`, which end `room` bytes before a block.
+spec fn has_read(passed: Passed, taken: [u8], interval: Int, room: Int, showing: Label) -> Bool {
+  opaque
+
+  notices = notices_in(taken, interval, interval, 0)
+  0 <= room <= interval
+    and interval >= 1
+    and framing.carries(taken, passed.audio, interval, interval, room)
+    and rebuilds(passed.cues, notices)
+    and showing == Label {}.after(passed.cues)
+    and every notice in notices { notice.at <= passed.audio.size + room - interval }
+}
+
+proof fn nothing_is_read(interval: Interval) {
+  claim has_read(Passed {}, [], interval, interval, Label {})
+}
+
+proof fn audio_is_read(
+  passed: Passed,
+  taken: [u8],
+  interval: Int,
+  room: Int,
+  showing: Label,
+  audio: [u8],
+) {
+  require has_read(passed, taken, interval, room, showing), audio.size <= room
+
+  claim has_read(
+    Passed { ..passed, audio: passed.audio + audio },
+    taken + audio,
+    interval,
+    room - audio.size,
+    showing,
+  )
+
+  framing.parts_join(taken, audio, interval, interval)
+  framing.notices_join(taken, audio, interval, interval, 0)
+  framing.audio_is_heard(audio, [], interval, room)
+  framing.audio_has_no_notices(audio, interval, room, passed.audio.size)
+}
+
+proof fn block_is_read(
+  passed: Passed,
+  taken: [u8],
+  interval: Int,
+  showing: Label,
+  block: [u8],
+  changes: [Cue],
+) {
+  spec text = framing.unpadded(block[1..])
+
+  require framing.is_block(block), has_read(passed, taken, interval, 0, showing)
+  require if text.is_empty() { changes.is_empty() } else { reads_as(text, showing.after(changes)) }
+  require every cue in changes { cue.at == passed.audio.size }
+
+  claim has_read(
+    Passed { ..passed, cues: passed.cues + changes },
+    taken + block,
+    interval,
+    interval,
+    showing.after(changes),
+  )
+
+  framing.parts_join(taken, block, interval, interval)
+  framing.notices_join(taken, block, interval, interval, 0)
+  prove notices_in(block, interval, 0, passed.audio.size)
+    == framing.notice_of(text, passed.audio.size)
+  if not text.is_empty() {
+    rebuilds_one_more(passed.cues, changes, notices_in(taken, interval, interval, 0), Notice {
+      at: passed.audio.size,
+      text,
+    })
+  }
+}
+
+proof fn all_is_read(passed: Passed, taken: [u8], interval: Int, room: Int, showing: Label) {
+  require has_read(passed, taken, interval, room, showing)
+
+  claim is_all_of(passed, taken, interval)
+}
+
+proof fn cut_block_is_damage(
+  passed: Passed,
+  taken: [u8],
+  interval: Int,
+  showing: Label,
+  rest: [u8],
+) {
+  require has_read(passed, taken, interval, 0, showing), 1 <= rest.size <= 16 * Int(rest[0])
+
+  claim is_damaged(taken + rest, interval)
+
+  framing.parts_join(taken, rest, interval, interval)
+}
+
+proof fn bad_block_is_damage(
+  passed: Passed,
+  taken: [u8],
+  interval: Int,
+  showing: Label,
+  block: [u8],
+  whole: [u8],
+) {
+  spec text = framing.unpadded(block[1..])
+
+  require framing.is_block(block), has_read(passed, taken, interval, 0, showing)
+  require (taken + block).is_prefix_of(whole), not text.is_empty(), reads_as(text, none)
+
+  claim is_damaged(whole, interval)
+
+  rest = whole[taken.size..]
+  prove whole == taken + rest and rest[1..block.size] == block[1..]
+  framing.notices_join(taken, rest, interval, interval, 0)
+  prove notices_in(rest, interval, 0, passed.audio.size)[0].text == text
+  prove notices_in(whole, interval, interval, 0)[notices_in(taken, interval, interval, 0).size].text
+    == text
+}
+
+proof fn rebuilds_one_more(list: [Cue], changes: [Cue], notices: [Notice], latest: Notice) {
+  require rebuilds(list, notices), every notice in notices { notice.at < latest.at }
+  require every cue in changes { cue.at == latest.at }
+  require reads_as(latest.text, Label {}.after(list).after(changes))
+
+  claim rebuilds(list + changes, notices + [latest])
+  claim Label {}.after(list + changes) == Label {}.after(list).after(changes)
+
+  after_both(list, changes)
+  label.asked_for_by_first(list + changes, latest.at, list.size + changes.size)
+  prove every notice in notices {
+    asked_for(list + changes, notice.at) == asked_for(list, notice.at)
+  } by {
+    prove changes.filter(cue => cue.at <= notice.at) == []
+  }
+}
+
+proof fn after_both(first: [Cue], second: [Cue]) {
+  claim Label {}.after(first + second) == Label {}.after(first).after(second)
+  decreases second.size
+
+  if second.size > 0 { after_both(first, second[..second.size - 1]) }
+}
