@@ -146,6 +146,14 @@ pub proof fn unpadded_ends_at(padded: [u8], end: Int) {
   if end < padded.size { unpadded_ends_at(padded[..padded.size - 1], end) }
 }
 
+pub proof fn block_reads_back(text: [u8]) {
+  require text.size <= 4080, text.last() != 0
+
+  claim is_block(block_of(text)) and unpadded(block_of(text)[1..]) == text
+
+  unpadded_ends_at(block_of(text)[1..], text.size)
+}
+
 // A block's text, and how much audio precedes it.
 pub spec data Notice { at: Int, text: List<u8> }
 

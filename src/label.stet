@@ -317,3 +317,26 @@ proof fn start_is_title(shown: [u8], title: [u8]) {
     cues.printable_join(title[..shown.size - 3], "…")
   }
 }
+
+pub proof fn shown_text_fits(label: Label, capacity: Capacity) {
+  spec shown = label.shown_in(capacity)
+
+  claim text_of(shown.chapter, shown.note).size <= capacity
+
+  unfold label.shown_in(capacity)
+  size_of_text(shown.chapter, shown.note)
+  size_of_text(label.chapter, "")
+  size_of_text("", "")
+  kept_fits(label.chapter, capacity - 15)
+  kept_fits(label.note, capacity - text_of(label.chapter, "").size - 3)
+}
+
+proof fn kept_fits(title: Str, room: Int) {
+  spec kept = kept_of(title, room)
+
+  claim escaped_size(kept + "…".bytes) <= max(room, 3)
+  claim room > 3 or kept.is_empty()
+
+  escaping.longest_start_is_longest(title, max(room - 3, 0), kept.size)
+  ellipsis_takes_three(kept)
+}

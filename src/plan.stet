@@ -1,7 +1,7 @@
 // The stream that a cue list calls for, worked out from scratch at each byte. None of this runs:
 // the weaver is proved to write it.
 import ./cues { Cue }
-import ./framing { block_of }
+import ./framing { Notice, audio_in, block_of, notices_in, room_after }
 import ./label { Capacity, Titles, text_of }
 import ./schedule { Fate, is_fate_in_block, is_replaced }
 
@@ -46,6 +46,45 @@ pub spec fn Plan.is_fate(self, i: Int, fate: Fate) -> Bool {
 }
 
 pub spec fn Plan.adding(self, cue: Cue) -> Plan { Plan { ..self, cues: @cues + [cue] } }
+
+// The blocks that aren't empty, in the first `count` bytes of audio.
+spec fn Plan.notices(self, count: Int) -> [Notice] {
+  decreases count
+
+  if count <= 0 { return [] }
+  @notices(count - 1)
+    + if count % @interval == 0 { framing.notice_of(@text_at(count), count) } else { [] }
+}
+
+// Someone who reads the stream finds the audio, and each label at the position it was meant for.
+pub proof fn stream_reads_back(plan: Plan, audio: [u8]) {
+  spec interval = plan.interval
+  spec stream = plan.stream(audio)
+
+  claim audio_in(stream, interval, interval) == audio
+  claim notices_in(stream, interval, interval, 0) == plan.notices(audio.size)
+  claim room_after(stream, interval, interval) == interval - audio.size % interval
+
+  decreases audio.size
+
+  if audio.last() is some(last) {
+    count = audio.size
+    earlier = plan.stream(audio[..count - 1])
+    stream_reads_back(plan, audio[..count - 1])
+    framing.parts_join(earlier, [last], interval, interval)
+    framing.notices_join(earlier, [last], interval, interval, 0)
+    prove count % interval
+      == if (count - 1) % interval == interval - 1 { 0 } else { (count - 1) % interval + 1 }
+    if count % interval == 0 {
+      text = plan.text_at(count)
+      label.shown_text_fits(label.asked_for(plan.cues, count), plan.capacity)
+      framing.block_reads_back(text)
+      framing.parts_join(earlier + [last], block_of(text), interval, interval)
+      framing.notices_join(earlier + [last], block_of(text), interval, interval, 0)
+      prove notices_in(block_of(text), interval, 0, count) == framing.notice_of(text, count)
+    }
+  }
+}
 
 // A cue leaves no trace in the stream until the audio has reached it.
 pub proof fn cue_is_never_early(plan: Plan, cue: Cue, audio: [u8]) {
