@@ -91,7 +91,16 @@ pub fn has_control_character(text: Str) -> Bool {
 }
 
 pub fn Cue.line(self) -> Text {
+  claim result.bytes == line_of(self)
+
   if @title.is_empty() { "{@at} {@kind.word}\n" } else { "{@at} {@kind.word} {@title}\n" }
+}
+
+pub spec fn line_of(cue: Cue) -> [u8] {
+  signed_decimal(cue.at)
+    + (if cue.kind is :chapter { " chapter".bytes } else { " take".bytes })
+    + (if cue.title.is_empty() { [] } else { [' '] + cue.title.bytes })
+    + ['\n']
 }
 
 // What a cue list can give as a title.

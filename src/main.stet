@@ -7,8 +7,9 @@ import ./framing { Interval }
 import ./greeting { Greeting }
 import ./label { Capacity }
 import ./report
+import ./schedule { Outcome }
 import ./stream
-import ./weaver { Weaver }
+import ./transfer
 
 // Weaves chapter and take labels into an audio stream. AUDIO or STREAM may be - for standard input.
 type Command =
@@ -46,35 +47,30 @@ fn weave(audio: Path?, cue_list: Path, options: Weave) {
   out = options.out?.path()
   refuse_overwrite(audio, out)
   refuse_overwrite(cue_list, out)
-  var weaver = Weaver(options.interval, options.label_bytes)
-  for cue in cues.parse(io.read(cue_list), options.bitrate) { weaver.add_cue(cue) }
+  list = cues.parse(io.read(cue_list), options.bitrate)
 
-  var input = io.reader_or_stdin(audio)
+  var input = io.reader_or_stdin(audio), outcomes = List<Outcome>()
   io.save_or_print(out, write => {
     write(Greeting(options.interval, options.bitrate).encode())
-    while input.next() is some(chunk) { write(weaver.weave(chunk)) }
-    write(weaver.finish())
+    outcomes =
+      transfer.weave(edit input, list, options.interval, options.label_bytes, write).outcomes
   })
 
-  io.print_error(report.render(weaver.outcomes(), options.bitrate))
+  io.print_error(report.render(outcomes, options.bitrate))
 }
 
 fn extract(source: Path?, out: Path?) {
   refuse_overwrite(source, out)
   var input = io.reader_or_stdin(source)
   interval = stream.read_greeting(edit input).interval
-  io.save_or_print(out, write => {
-    _ = stream.each_part(edit input, interval, part => if part is :cue(cue) { write(cue.line()) })
-  })
+  io.save_or_print(out, write => { _ = transfer.extract(edit input, interval, write) })
 }
 
 fn strip(source: Path?, out: Path?) {
   refuse_overwrite(source, out)
   var input = io.reader_or_stdin(source)
   interval = stream.read_greeting(edit input).interval
-  io.save_or_print(out, write => {
-    _ = stream.each_part(edit input, interval, part => if part is :audio(bytes) { write(bytes) })
-  })
+  io.save_or_print(out, write => { _ = transfer.strip(edit input, interval, write) })
 }
 
 fn respace(source: Path?, options: Respace) {
@@ -82,18 +78,19 @@ fn respace(source: Path?, options: Respace) {
   refuse_overwrite(source, out)
   var input = io.reader_or_stdin(source)
   received = stream.read_greeting(edit input)
-  var weaver = Weaver(options.interval, options.label_bytes)
+  var outcomes = List<Outcome>()
   io.save_or_print(out, write => {
     write(Greeting { ..received, interval: options.interval }.encode())
-    _ = stream.each_part(edit input, received.interval, part => match part {
-      :audio(bytes) => write(weaver.weave(bytes))
-      :cue(cue) => weaver.add_cue(cue)
-    })
-
-    write(weaver.finish())
+    outcomes = transfer.respace(
+      edit input,
+      received.interval,
+      options.interval,
+      options.label_bytes,
+      write,
+    ).outcomes
   })
 
-  io.print_error(report.render(weaver.outcomes(), received.rate()))
+  io.print_error(report.render(outcomes, received.rate()))
 }
 
 fn refuse_overwrite(input: Path?, out: Path?) {

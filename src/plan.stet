@@ -3,7 +3,7 @@
 import ./cues { Cue }
 import ./framing { Notice, audio_in, block_of, notices_in, room_after }
 import ./label { Capacity, Titles, text_of }
-import ./schedule { Fate, is_fate_in_block, is_replaced }
+import ./schedule { Fate, Outcome, is_fate_in_block, is_replaced }
 
 pub spec data Plan { cues: List<Cue>, interval: Int, capacity: Capacity } where interval >= 1
 
@@ -43,6 +43,17 @@ pub spec fn Plan.is_fate(self, i: Int, fate: Fate) -> Bool {
   block = @block_for(@cues[i].at)
   if is_replaced(@cues, i, block) { return fate is :too_close }
   is_fate_in_block(fate, @cues[i], @label_at(block), not @text_at(block).is_empty(), block)
+}
+
+// True if this gives each cue its result, for `audio_size` bytes of audio.
+pub spec fn Plan.is_report(self, outcomes: [Outcome], audio_size: Int) -> Bool {
+  outcomes.map(outcome => outcome.cue) == @cues and every i, outcome in outcomes {
+    if @block_for(outcome.cue.at) > audio_size {
+      outcome.fate is :after_last_block
+    } else {
+      @is_fate(i, outcome.fate)
+    }
+  }
 }
 
 pub spec fn Plan.adding(self, cue: Cue) -> Plan { Plan { ..self, cues: @cues + [cue] } }

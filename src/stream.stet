@@ -147,7 +147,7 @@ fn pass_on<E>(part: Part, handle: fn(Part) fails E, edit passed: ProofOnly<Passe
 }
 
 // True if these are the input's bytes, as far as every read of it can tell.
-spec fn is_reading(input: io.Reader, contents: [u8]) -> Bool {
+pub spec fn is_reading(input: io.Reader, contents: [u8]) -> Bool {
   io.holds(input.name, contents)
     and input.end == system.no_limit
     and input.position() <= contents.size
@@ -163,7 +163,7 @@ spec fn is_all_of(passed: Passed, stream: [u8], interval: Int) -> Bool {
 }
 
 // The cues up to each label's position make that label, and each cue is at a label.
-spec fn rebuilds(list: [Cue], notices: [Notice]) -> Bool {
+pub spec fn rebuilds(list: [Cue], notices: [Notice]) -> Bool {
   (every notice in notices { reads_as(notice.text, asked_for(list, notice.at)) })
     and every cue in list {
       any notice in notices { notice.at == cue.at }

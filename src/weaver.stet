@@ -119,14 +119,7 @@ pub fn Weaver.finish(edit self) -> List<u8> {
 pub fn Weaver.outcomes(self) -> List<Outcome> {
   require @room > 0
 
-  claim result.map(outcome => outcome.cue) == @plan().cues
-  claim every i, outcome in result {
-    if @plan().block_for(outcome.cue.at) > @audio.size {
-      outcome.fate is :after_last_block
-    } else {
-      @plan().is_fate(i, outcome.fate)
-    }
-  }
+  claim @plan().is_report(result, @audio.size)
 
   prove every i, cue in @schedule.cues {
     (@plan().block_for(cue.at) <= @position) == (i < @schedule.fates.size)
