@@ -20,6 +20,7 @@ test "a mistake names its line" {
   expect parse("5") fails BadCue { problem: :bad_kind, .. }
   expect parse("{each("-1", "1.5", "x")} take a") fails BadCue { problem: :bad_position, .. }
   expect parse("9223372036854775807 take a") fails BadCue { problem: :too_far, .. }
+  expect parse("150000000000:00 take a", 128) fails BadCue { problem: :too_far, .. }
   expect parse("0:01 take a") fails BadCue { problem: :no_bitrate, .. }
   expect parse(concat(["0 take ", [0xff]])) fails BadCue { problem: :not_utf8, .. }
   expect parse("0 take a{each("\u{0}", "\r", "\u{1b}", "\u{9b}")}b") fails BadCue {

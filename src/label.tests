@@ -23,6 +23,8 @@ test "what isn't a label is refused" {
   expect decode(each("", "Title='a';", "StreamTitle='a", "StreamTitle='a';b';")) is none
   expect decode("StreamTitle='a\n0 chapter b';") is none
   expect decode(concat(["StreamTitle='", [0xe9], "';"])) is none
+  expect decode("StreamTitle='a';StreamUrl='b") is none
+  expect decode(concat(["StreamTitle='a';StreamUrl='", [0xe9], "';"])) is none
 }
 
 fn lines_between(from: Label, to: Label) -> Text {

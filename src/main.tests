@@ -42,6 +42,28 @@ test "weave writes the stream, and reports on standard error" with scenarios {
   })
 }
 
+test "weave takes times, and reports lateness in seconds, as the README shows" with scenarios {
+  list = """
+    0       chapter Down the Rabbit-Hole
+    0:02.1  take    Take 1
+    0:02.3  take    Take 2; 'slower'
+    0:06    chapter Alice's Evidence
+    """
+  stderr = """
+    cue at  label at           late by  result     cue
+         0      8192  8192 B (0.512 s)  shown      chapter Down the Rabbit-Hole
+     33600         -                 -  too close  take Take 1
+     36800     40960  4160 B (0.260 s)  shown      take Take 2; 'slower'
+     96000     98304  2304 B (0.144 s)  shown      chapter Alice's Evidence
+    3 of 4 cues shown, 1 too close, at most 8192 B (0.512 s) late\n
+    """
+  with_tool(() => {
+    write_file("audio", "a".repeat(160_000))
+    write_file("cues", list)
+    expect run_command("weave audio cues --bitrate 128 -o new") == CommandResult { stderr }
+  })
+}
+
 test "weave refuses bad input, and leaves the output alone" with scenarios {
   with_tool(() => {
     write_file("timed", "0 chapter A\n0:01 take 1")
@@ -146,6 +168,45 @@ test "a stream may end before a block, but not inside one" with scenarios {
   })
 }
 
+test "a stream that's cut anywhere gives the audio so far, or says where it ends" with scenarios {
+  with_tool(() => {
+    for size in "ICY 200".size..=woven.size {
+      // The greeting is 30 bytes, and the blocks are at 34..51, 55..56 and 60..93.
+      expected = match size {
+        0..=29 => refusal(1, "the stream ends inside its greeting")
+        30..=34 => CommandResult { stdout: audio[..size - 30] }
+        35..=50 => refusal(1, "the stream ends inside the block after 4 bytes of audio")
+        51..=55 => CommandResult { stdout: audio[..size - 47] }
+        56..=60 => CommandResult { stdout: audio[..size - 48] }
+        61..=92 => refusal(1, "the stream ends inside the block after 12 bytes of audio")
+        else => CommandResult { stdout: audio[..size - 81] }
+      }
+
+      ended = run_command("strip - -o cut{size}", input: woven[..size])
+      expect CommandResult { ..ended, stdout: read_file("cut{size}") else "" } == expected
+      expect (read_file("cut{size}") is none) == (expected.exit_code == 1)
+    }
+  })
+}
+
+test "respace keeps another server's greeting, even if it arrives a byte at a time" with scenarios {
+  start = "{each("ICY", "HTTP/1.0", "HTTP/1.1")} 200 OK\r\nicy-name: Proofs\r\n"
+  received = start
+    + "Content-Length: 36\r\nicy-metaint:2\r\n\r\n"
+    + "ab\u{2}StreamTitle='A';StreamUrl='ab';\u{0}c"
+  with_tool(() => {
+    process = start_command("respace - --interval 3 -o new")
+    for byte in received.bytes {
+      process.type_bytes([byte])
+      _ = tasks.sleep(10ms)
+    }
+
+    process.close_input()
+    expect process.wait_for_exit(1m) == 0
+    expect read_file("new") == start + "icy-metaint: 3\r\n\r\nabc\u{1}StreamTitle='A';"
+  })
+}
+
 test "what isn't a stream is refused" with scenarios {
   with_tool(() => {
     expect run_command("strip audio")
@@ -172,13 +233,58 @@ type SmallPosition = Int where 0 <= it <= 20
 data Recording { sound: List<u8>, marks: List<(SmallPosition, cues.Kind, List<Glyph>)> }
 
 // Replaces the files audio, cues and woven.
-fn Recording.weave(self, interval: Int) {
+fn Recording.weave(self, interval: Int, capacity: Capacity = 4080) {
   write_file("audio", @sound)
   write_file(
     "cues",
     @marks.map(((at, kind, title)) => "{at} {kind.word} {title_of(title)}").join("\n"),
   )
-  expect run_command("weave audio cues --interval {interval} -o woven").exit_code == 0
+  _ = output_of("weave audio cues --interval {interval} --label-bytes {capacity}", "woven")
+}
+
+// The label that's asked for at a position, by the rules for ties in NOTES.md and with no sorting.
+fn Recording.label_at(self, position: Int) -> label.Label {
+  var chapter = "", note = ""
+  for now in 0..=position {
+    for (at, kind, glyphs) in @marks {
+      if at == now and kind is :chapter { (chapter, note) = (title_of(glyphs), "") }
+    }
+
+    for (at, kind, glyphs) in @marks {
+      if at == now and kind is :note { note = title_of(glyphs) }
+    }
+  }
+
+  label.Label { chapter, note }
+}
+
+test "a player that follows the stream shows what the cue list asks for" (
+  recording: Recording,
+  interval: SmallInterval,
+  is_small: Bool,
+) with scenarios {
+  capacity: Capacity = if is_small { 32 } else { 64 }
+  with_tool(() => {
+    recording.weave(interval, capacity)
+    whole = read_file_bytes("woven") else panic("weave wrote no file")
+    var rest = whole.strip_prefix("ICY 200 OK\r\nicy-metaint: {interval}\r\n\r\n")
+      else panic("the greeting is wrong")
+    var showing = label.Label {}
+    for i, byte in recording.sound {
+      expect rest[0] == byte
+      rest = rest[1..]
+      if (i + 1) % interval != 0 { continue }
+      size = 16 * Int(rest[0])
+      if size > 0 {
+        showing = label.decode(rest[1..=size].cut(0).0) else panic("the block isn't a label")
+      }
+
+      expect size <= capacity and showing == recording.label_at(i + 1).fitted(capacity)
+      rest = rest[1 + size..]
+    }
+
+    expect rest.is_empty()
+  })
 }
 
 // Runs a command that should succeed, and returns the file that it writes.
@@ -210,6 +316,14 @@ test "respace moves each label to the next block, and reports what that costs" w
   with_tool(() => {
     _ = output_of("weave audio cues --interval 4 --bitrate 8")
     expect run_command("respace new --interval 8") == CommandResult { stdout, stderr }
+  })
+}
+
+test "weave fits labels to a smaller player" with scenarios {
+  with_tool(() => {
+    write_file("cues", "0 chapter Down the Rabbit-Hole\n0 take 1")
+    _ = output_of("weave audio cues --interval 4 --label-bytes 32")
+    expect run_command("extract new") == CommandResult { stdout: "4 chapter Down the Rabbi…\n" }
   })
 }
 

@@ -30,4 +30,20 @@ test "with a bitrate, lateness is also a time" {
     """
 }
 
+test "a long list has a row for every cue, and the summary counts them all" {
+  outcomes = List.filled_by(3600, i => Outcome {
+    cue: note(i, "{i}"),
+    fate: if i % 3 == 0 { :shown(i + i % 1000, false) } else { :too_close },
+  })
+
+  report = render(outcomes, none)
+  lines = report.lines()
+  expect lines.size == 3602
+  expect every i in 0..3600 {
+    lines[i + 1].trim().starts_with("{i} ") and lines[i + 1].ends_with(" take {i}")
+  }
+
+  expect lines[3601] == "1,200 of 3,600 cues shown, 2,400 too close, at most 999 B late"
+}
+
 expect render([], none).ends_with("\n0 of 0 cues shown")
