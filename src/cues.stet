@@ -86,7 +86,6 @@ pub fn has_control_character(text: Str) -> Bool {
   claim result == not is_printable(text)
 
   prove text.char_list().map(c => Int(u32(c))) == utf8_chars(text)
-  prove text.char_list() == text.chars.remaining()
   text.chars.any(c => c != '\t' and (c < ' ' or '\u{7f}' <= c <= '\u{9f}'))
 }
 
@@ -114,9 +113,6 @@ pub proof fn printable_join(first: [u8], second: [u8]) {
   require is_printable(first), is_printable(second)
 
   claim is_printable(first + second)
-
-  utf8_join(first, second)
-  utf8_chars_join(first, second)
 }
 
 pub proof fn printable_cut(text: [u8], at: Int) {

@@ -31,7 +31,6 @@ pub fn fitting_size(title: [u8], room: Size) -> Size {
     invariant used == escaped_size(title[..at]) and used <= room
 
     used += if needs_backslash(title, at) { 2 } else { 1 }
-    proof longest_start_is_longest(title, room, at)
     proof longest_start_is_longest(title, room, at + 1)
     if used > room { return at }
   }
@@ -97,12 +96,7 @@ pub proof fn stays_printable(title: [u8], at: Int) {
     later = title[..at + 1] + escaped_from(title, at + 1)
     if is_special(title, at) {
       cues.printable_cut(later, at)
-      prove is_printable(['\\'])
-      cues.printable_join(later[..at], ['\\'])
       cues.printable_join(later[..at] + ['\\'], later[at..])
-      prove title[..at] + escaped_from(title, at) == later[..at] + ['\\'] + later[at..]
-    } else {
-      prove title[..at] + escaped_from(title, at) == later
     }
   }
 }
@@ -132,10 +126,7 @@ pub proof fn size_is_right(title: [u8], at: Int) {
   claim escaped_size(title[..at]) + escaped_from(title, at).size == escaped_size(title)
   decreases title.size - at
 
-  if at < title.size {
-    size_is_right(title, at + 1)
-    prove title[..at + 1][..at] == title[..at]
-  }
+  if at < title.size { size_is_right(title, at + 1) }
 }
 
 pub spec fn longest_start(title: [u8], room: Int) -> Int {

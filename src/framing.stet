@@ -25,7 +25,6 @@ pub fn block_text(block: [u8]) -> [u8] {
   claim result == unpadded(block[1..])
 
   padded = block[1..]
-  proof unpadded_ends_at(padded, (padded.find_last_where(byte => byte != 0) else -1) + 1)
   if padded.find_last_where(byte => byte != 0) is some(last) { padded[..=last] } else { [] }
 }
 
@@ -150,8 +149,6 @@ pub proof fn block_reads_back(text: [u8]) {
   require text.size <= 4080, text.last() != 0
 
   claim is_block(block_of(text)) and unpadded(block_of(text)[1..]) == text
-
-  unpadded_ends_at(block_of(text)[1..], text.size)
 }
 
 // A block's text, and how much audio precedes it.

@@ -98,14 +98,10 @@ pub fn Label.fitted(self, capacity: Capacity) -> Label {
   room = capacity - opening.size - closing.size
   chapter = shorten(@chapter, room)
   proof size_of_text(@chapter, "")
-  proof size_of_text(@chapter, @note)
-  proof size_of_text(chapter, "")
-  proof escaping.size_is_right(chapter, 0)
   if chapter != @chapter { return Label { chapter } }
   left = Size.of(room - escaping.escape(chapter).size - separator.size)
     else return Label { chapter }
   note = shorten(@note, left)
-  proof size_of_text(chapter, note)
 
   // An ellipsis by itself says nothing, and may not fit.
   is_lost = note == ellipsis and (@note != ellipsis or left < ellipsis.size)
@@ -120,11 +116,9 @@ fn shorten(title: Str, room: Size) -> Text {
     == if escaped_size(title) <= room { title.bytes } else { kept_of(title, room) + "…".bytes }
   claim escaped_size(result) <= room or (room < 3 and result == "…")
 
-  proof escaping.longest_start_is_longest(title, room, title.size)
   if escaping.fitting_size(title, room) == title.size { return title }
   end = unicode.grapheme_start(title, escaping.fitting_size(title, max(room - ellipsis.size, 0)))
   proof escaping.longest_start_is_longest(title, max(room - 3, 0), end)
-  proof ellipsis_takes_three(title.bytes[..end])
   title[..end] + ellipsis
 }
 
@@ -146,8 +140,6 @@ pub proof fn asked_for_by_first(list: [Cue], position: Int, count: Int) {
   require 0 <= count <= list.size, every i, cue in list { (i < count) == (cue.at <= position) }
 
   claim asked_for(list, position) == Label {}.after(list[..count])
-
-  prove list.filter(cue => cue.at <= position) == list[..count]
 }
 
 // A label's text in the stream.
@@ -211,13 +203,6 @@ proof fn size_of_text(chapter: [u8], note: [u8]) {
     == 15 + escaped_size(chapter) + if note.is_empty() { 0 } else { 3 + escaped_size(note) }
 
   escaping.size_is_right(chapter, 0)
-  escaping.size_is_right(note, 0)
-}
-
-proof fn ellipsis_takes_three(kept: [u8]) {
-  claim escaped_size(kept + "…".bytes) == escaped_size(kept) + 3 by {
-    unfold escaped_size(kept + "…".bytes) 3
-  }
 }
 
 // A chapter title is shown the same, whatever note goes with it.
@@ -235,8 +220,6 @@ pub proof fn label_reads_back(label: Label) {
 
   text_is_printable(label.chapter, label.note)
   text_comes_apart(label.chapter, label.note)
-  padding_is_trimmed(label.chapter)
-  padding_is_trimmed(label.note)
   utf8_join(label.chapter, " ")
   utf8_join(" ", label.note)
 }
@@ -246,15 +229,11 @@ proof fn text_is_printable(chapter: [u8], note: [u8]) {
 
   claim is_printable(text_of(chapter, note))
 
+  // Each part is printable, and joining them keeps that.
   escaping.stays_printable(chapter, 0)
   escaping.stays_printable(note, 0)
   prove is_printable("StreamTitle='") and is_printable(" | ") and is_printable("';")
-  start = "StreamTitle='".bytes + escaped_from(chapter, 0)
-  middle = if note.is_empty() { [] } else { " | ".bytes + escaped_from(note, 0) }
-  cues.printable_join("StreamTitle='", escaped_from(chapter, 0))
   cues.printable_join(" | ", escaped_from(note, 0))
-  cues.printable_join(start, middle)
-  cues.printable_join(start + middle, "';")
 }
 
 // The spaces around the separator are read as part of the titles.
@@ -273,25 +252,14 @@ proof fn text_comes_apart(chapter: [u8], note: [u8]) {
   }
 
   if note.is_empty() {
-    prove body == escaped_from(chapter, 0) + "';".bytes
     escaping.title_reads_back(chapter, "';")
   } else {
     second = escaped_from(note, 0) + "';".bytes
     tail = ['|', ' '] + second
     escaping.space_is_not_escaped(chapter, 0)
-    prove body == escaped_from(chapter + [' '], 0) + tail
     escaping.title_reads_back(chapter + [' '], tail)
     escaping.title_reads_back(note, "';")
-    prove tail[1..] == [' '] + second
-    prove title_in([' '] + second) == [' '] + title_in(second)
-    prove after_title([' '] + second) == after_title(second)
   }
-}
-
-proof fn padding_is_trimmed(title: [u8]) {
-  require title.trim() == title
-
-  claim (title + [' ']).trim() == title and ([' '] + title).trim() == title
 }
 
 // Shortening leaves titles that read back too.
@@ -302,7 +270,6 @@ pub proof fn fitted_label_reads_back(label: Label, capacity: Capacity) {
 
   fitted = label.fitted(capacity)
   start_is_title(fitted.chapter, label.chapter)
-  if not fitted.note.is_empty() { start_is_title(fitted.note, label.note) }
   label_reads_back(fitted)
 }
 
@@ -313,7 +280,6 @@ proof fn start_is_title(shown: [u8], title: [u8]) {
 
   if shown != title {
     cues.printable_cut(title, shown.size - 3)
-    prove is_printable("…")
     cues.printable_join(title[..shown.size - 3], "…")
   }
 }
@@ -323,10 +289,7 @@ pub proof fn shown_text_fits(label: Label, capacity: Capacity) {
 
   claim text_of(shown.chapter, shown.note).size <= capacity
 
-  unfold label.shown_in(capacity)
   size_of_text(shown.chapter, shown.note)
-  size_of_text(label.chapter, "")
-  size_of_text("", "")
   kept_fits(label.chapter, capacity - 15)
   kept_fits(label.note, capacity - text_of(label.chapter, "").size - 3)
 }
@@ -338,5 +301,4 @@ proof fn kept_fits(title: Str, room: Int) {
   claim room > 3 or kept.is_empty()
 
   escaping.longest_start_is_longest(title, max(room - 3, 0), kept.size)
-  ellipsis_takes_three(kept)
 }

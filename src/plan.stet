@@ -106,6 +106,8 @@ pub proof fn cue_is_never_early(plan: Plan, cue: Cue, audio: [u8]) {
 
   if audio.size > 0 {
     cue_is_never_early(plan, cue, audio[..audio.size - 1])
+
+    // The last block depends on its own label, and on the one before it.
     earlier_label_stays(plan, cue, audio.size)
     earlier_label_stays(plan, cue, audio.size - plan.interval)
   }
@@ -128,11 +130,6 @@ pub proof fn earlier_fate_stays(plan: Plan, cue: Cue, i: Int, fate: Fate) {
   require 0 <= i < plan.cues.size, plan.block_for(plan.cues[i].at) < cue.at
 
   claim plan.adding(cue).is_fate(i, fate) == plan.is_fate(i, fate)
-
-  block = plan.block_for(plan.cues[i].at)
-  earlier_label_stays(plan, cue, block)
-  earlier_label_stays(plan, cue, block - plan.interval)
-  prove is_replaced(plan.cues + [cue], i, block) == is_replaced(plan.cues, i, block)
 }
 
 // Audio that reaches no block is passed on as it is.
@@ -159,7 +156,6 @@ pub proof fn title_is_its_own(list: [Cue], i: Int, block: Int) {
   decreases list.size
 
   earlier = list[..list.size - 1]
-  prove list == earlier + [list[list.size - 1]]
   if i < earlier.size { title_is_its_own(earlier, i, block) }
 }
 
@@ -170,8 +166,6 @@ pub proof fn takes_never_affect_chapter(plan: Plan, block: Int) {
   claim plan.label_at(block).chapter == without_takes.label_at(block).chapter
 
   chapter_ignores_takes(plan.cues, block)
-  unfold label.asked_for(plan.cues, block).shown_in(plan.capacity)
-  unfold label.asked_for(without_takes.cues, block).shown_in(plan.capacity)
 }
 
 proof fn chapter_ignores_takes(list: [Cue], block: Int) {
@@ -179,8 +173,5 @@ proof fn chapter_ignores_takes(list: [Cue], block: Int) {
     == label.asked_for(list.filter(cue => cue.kind is :chapter), block).chapter
   decreases list.size
 
-  if list.last() is some(last) {
-    prove list == list[..list.size - 1] + [last]
-    chapter_ignores_takes(list[..list.size - 1], block)
-  }
+  if list.last() is some(last) { chapter_ignores_takes(list[..list.size - 1], block) }
 }

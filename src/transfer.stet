@@ -38,7 +38,6 @@ pub fn weave(
   }
 
   while input.fill(1) > 0 {
-    invariant input.name == (old input).name and input.end == (old input).end
     invariant weaver.plan() == wanted and sent == weaver.written
     invariant input.position() == start + weaver.audio.size
     invariant every contents: List<u8> {

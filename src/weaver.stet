@@ -79,7 +79,6 @@ pub fn Weaver.weave(edit self, audio: [u8]) -> List<u8> {
   while done < audio.size {
     invariant carries(out, audio[..done], @interval, old @room, @room)
     invariant @audio == old @audio + audio[..done] and @written == old @written + out
-    invariant @plan() == (old self).plan()
 
     if @room == 0 {
       spec before = out
@@ -121,12 +120,6 @@ pub fn Weaver.outcomes(self) -> List<Outcome> {
 
   claim @plan().is_report(result, @audio.size)
 
-  prove every i, cue in @schedule.cues {
-    (@plan().block_for(cue.at) <= @position) == (i < @schedule.fates.size)
-  } by {
-    plan.block_for_is_first(@plan(), cue.at, @last_block())
-  }
-
   @schedule.outcomes()
 }
 
@@ -146,12 +139,6 @@ fn Weaver.put_block(edit self, edit out: List<u8>) {
   }
 
   proof label.asked_for_by_first(@schedule.cues, @position, @schedule.fates.size)
-  prove every i in old @schedule.fates.size..@schedule.fates.size {
-    @plan().block_for(@schedule.cues[i].at) == @position
-  } by {
-    plan.block_for_is_first(@plan(), @schedule.cues[i].at, @position)
-    plan.block_for_is_first(@plan(), @schedule.cues[i].at, @position - @interval)
-  }
 
   @written = proof_only(@written + block)
   @room = @interval

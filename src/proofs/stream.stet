@@ -66,8 +66,6 @@ proof fn block_is_read(
 
   framing.parts_join(taken, block, interval, interval)
   framing.notices_join(taken, block, interval, interval, 0)
-  prove notices_in(block, interval, 0, passed.audio.size)
-    == framing.notice_of(text, passed.audio.size)
   if not text.is_empty() {
     rebuilds_one_more(passed.cues, changes, notices_in(taken, interval, interval, 0), Notice {
       at: passed.audio.size,
@@ -112,11 +110,7 @@ proof fn bad_block_is_damage(
   claim is_damaged(whole, interval)
 
   rest = whole[taken.size..]
-  prove whole == taken + rest and rest[1..block.size] == block[1..]
   framing.notices_join(taken, rest, interval, interval, 0)
-  prove notices_in(rest, interval, 0, passed.audio.size)[0].text == text
-  prove notices_in(whole, interval, interval, 0)[notices_in(taken, interval, interval, 0).size].text
-    == text
 }
 
 proof fn rebuilds_one_more(list: [Cue], changes: [Cue], notices: [Notice], latest: Notice) {
