@@ -1,4 +1,6 @@
 // What a player shows, and its text in the stream: StreamTitle='CHAPTER | TAKE';
+part proofs/label
+
 import unicode
 import ./cues { Cue, Kind, is_printable, is_title }
 import ./escaping { after_title, escaped_from, escaped_size, title_in }
@@ -136,31 +138,12 @@ pub spec fn asked_for(list: [Cue], position: Int) -> Label {
   Label {}.after(list.filter(cue => cue.at <= position))
 }
 
-pub proof fn asked_for_by_first(list: [Cue], position: Int, count: Int) {
-  require 0 <= count <= list.size, every i, cue in list { (i < count) == (cue.at <= position) }
-
-  claim asked_for(list, position) == Label {}.after(list[..count])
-}
-
 // A label's text in the stream.
 pub spec fn text_of(chapter: [u8], note: [u8]) -> [u8] {
   "StreamTitle='".bytes
     + escaped_from(chapter, 0)
     + (if note.is_empty() { [] } else { " | ".bytes + escaped_from(note, 0) })
     + "';".bytes
-}
-
-// A label with at most one separator, and no other field.
-spec fn is_plain_label(text: [u8]) -> Bool {
-  if not (is_printable(text) and text.starts_with("StreamTitle='")) { return false }
-  rest = after_title(text[13..])
-  is_utf8(title_in(text[13..]))
-    and is_utf8(plain_note(rest))
-    and (if rest is ['|', ..] { after_title(rest[1..]) } else { rest }) == "';".bytes
-}
-
-spec fn plain_note(rest: [u8]) -> [u8] {
-  if rest is ['|', ..] { title_in(rest[1..]) } else { [] }
 }
 
 // A label as claims see it.
@@ -198,13 +181,6 @@ spec fn is_start_of(shown: [u8], title: [u8]) -> Bool {
   shown == title or (title.is_boundary(kept) and shown == title[..kept] + "…".bytes)
 }
 
-proof fn size_of_text(chapter: [u8], note: [u8]) {
-  claim text_of(chapter, note).size
-    == 15 + escaped_size(chapter) + if note.is_empty() { 0 } else { 3 + escaped_size(note) }
-
-  escaping.size_is_right(chapter, 0)
-}
-
 // A chapter title is shown the same, whatever note goes with it.
 pub proof fn note_never_shortens_chapter(a: Label, b: Label, capacity: Capacity) {
   require a.chapter == b.chapter
@@ -224,44 +200,6 @@ pub proof fn label_reads_back(label: Label) {
   utf8_join(" ", label.note)
 }
 
-proof fn text_is_printable(chapter: [u8], note: [u8]) {
-  require is_printable(chapter), is_printable(note)
-
-  claim is_printable(text_of(chapter, note))
-
-  // Each part is printable, and joining them keeps that.
-  escaping.stays_printable(chapter, 0)
-  escaping.stays_printable(note, 0)
-  prove is_printable("StreamTitle='") and is_printable(" | ") and is_printable("';")
-  cues.printable_join(" | ", escaped_from(note, 0))
-}
-
-// The spaces around the separator are read as part of the titles.
-proof fn text_comes_apart(chapter: [u8], note: [u8]) {
-  spec body = text_of(chapter, note)[13..]
-  spec rest = after_title(body)
-
-  claim text_of(chapter, note).starts_with("StreamTitle='")
-  claim if note.is_empty() {
-    title_in(body) == chapter and rest == "';".bytes
-  } else {
-    title_in(body) == chapter + [' ']
-      and rest is ['|', ..]
-      and title_in(rest[1..]) == [' '] + note
-      and after_title(rest[1..]) == "';".bytes
-  }
-
-  if note.is_empty() {
-    escaping.title_reads_back(chapter, "';")
-  } else {
-    second = escaped_from(note, 0) + "';".bytes
-    tail = ['|', ' '] + second
-    escaping.space_is_not_escaped(chapter, 0)
-    escaping.title_reads_back(chapter + [' '], tail)
-    escaping.title_reads_back(note, "';")
-  }
-}
-
 // Shortening leaves titles that read back too.
 pub proof fn fitted_label_reads_back(label: Label, capacity: Capacity) {
   require is_title(label.chapter), is_title(label.note)
@@ -271,34 +209,4 @@ pub proof fn fitted_label_reads_back(label: Label, capacity: Capacity) {
   fitted = label.fitted(capacity)
   start_is_title(fitted.chapter, label.chapter)
   label_reads_back(fitted)
-}
-
-proof fn start_is_title(shown: [u8], title: [u8]) {
-  require is_start_of(shown, title), is_title(title)
-
-  claim is_title(shown)
-
-  if shown != title {
-    cues.printable_cut(title, shown.size - 3)
-    cues.printable_join(title[..shown.size - 3], "…")
-  }
-}
-
-pub proof fn shown_text_fits(label: Label, capacity: Capacity) {
-  spec shown = label.shown_in(capacity)
-
-  claim text_of(shown.chapter, shown.note).size <= capacity
-
-  size_of_text(shown.chapter, shown.note)
-  kept_fits(label.chapter, capacity - 15)
-  kept_fits(label.note, capacity - text_of(label.chapter, "").size - 3)
-}
-
-proof fn kept_fits(title: Str, room: Int) {
-  spec kept = kept_of(title, room)
-
-  claim escaped_size(kept + "…".bytes) <= max(room, 3)
-  claim room > 3 or kept.is_empty()
-
-  escaping.longest_start_is_longest(title, max(room - 3, 0), kept.size)
 }
