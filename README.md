@@ -54,14 +54,32 @@ It's ICY (SHOUTcast) metadata. A greeting, `ICY 200 OK` with `icy-metaint: N`, e
 
 ## What's proved, and what's tested
 
-Proved, for calls that return:
-- Removing the blocks from what the weaver returns leaves exactly the audio that it was given, and what the splitter picks out as audio is exactly the stream's audio.
-- The weaver returns exactly the stream that src/plan.stet describes, however the audio and the cues arrive. Each block has the latest chapter and take up to its position, fitted to the player, and is empty exactly when that label hasn't changed. A cue leaves no trace in the stream before its position. That cues reach the weaver in order and in time is checked on every call.
+The proofs are about calls that return. They begin after the greeting and after the cue list has been read, and suppose that the input doesn't change while it's read. They end at the bytes that a command hands to its output. src/plan.stet says what the stream and the results have to be, and src/transfer.stet has each command's claims.
+
+**Proved of the commands,** however the input's bytes arrive:
+- `weave` writes your audio unchanged, with a block after each whole interval. The block has the latest chapter and take up to its position, fitted to the player, and is empty exactly when that label hasn't changed. A cue leaves no trace in the stream before its position.
 - A take never hides, delays or shortens a chapter title: each block leaves the player with the chapter that it would have without any takes.
-- A label reads back with the same chapter and take, whole or shortened, for any titles that a cue list can give.
+- `strip` writes exactly the stream's audio, and the audio in a woven stream is exactly what was woven.
+- The cues that `extract` writes rebuild every label that it read, each at its block's position.
+- `respace` writes what `weave` would for the stream's audio and cues that rebuild its labels.
+- Every cue gets one result, which agrees with the stream. It's shown or shortened exactly when no later cue replaces it and the first block at or after it carries its title. Otherwise it gets the reason from the table above.
+- After its greeting, a stream is refused as damaged only if it ends inside a block or has one that doesn't read as a label, and no such stream is accepted.
+
+**Proved of labels and cues:**
+- A fitted label fits `--label-bytes`. One that already fits is left whole, and so is a chapter that fits by itself. A take is dropped only if the chapter is cut, or if not even its first character fits with an ellipsis.
+- A shortened title is the start of the original and an ellipsis. It's cut at the start of the character in which the room runs out, and never inside a code point. The unicode library says where a character starts, so that accents and emoji stay whole is only tested.
+- A label reads back with the same chapter and take, whole or shortened, for any titles that a cue list can give. What's made of another program's labels, and which blocks count as labels at all, is otherwise only tested.
 - A cue list that's accepted comes out in playing order, with chapters first at a tie.
-- A fitted label fits `--label-bytes`, and one that already fits is left whole. A shortened title is the start of the original and an ellipsis. It's cut at the start of the character in which the room runs out, and never inside a code point. The unicode library says where a character starts, so that accents and emoji stay whole is only tested.
-- Every cue that the weaver is given gets one result, which agrees with the stream as the table above says. A cue that's shown has its own title in the first block at or after its position.
 - A time that's accepted becomes the first byte position that isn't before it.
 
-Also only tested: reading cue lists, times and greetings, feeding the splitter, extracting cues, the report's text, the commands that join all these parts, and that a crash or a failing disk leaves any command's `--out` file either as it was or complete.
+**Checked by the compiler:** no command writes a file except by the one library call that saves all of it or nothing.
+
+**Checked on every call:** that cues reach the weaver in order and in time for their blocks. If not, the program would panic.
+
+**Only tested:**
+- Reading cue lists and times, which includes reading back what `extract` wrote, and that the later line wins a tie.
+- Reading and writing greetings, and that each command gets the right options, files and interval.
+- The report's text: its rows, its lateness and its summary.
+- That `send` in src/transfer.stet, which keeps the proofs' record of the output, really writes it.
+- That a crash, a failing disk or a damaged stream leaves any command's `--out` file either as it was or complete.
+- That the commands finish, and don't panic.
