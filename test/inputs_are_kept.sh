@@ -2,12 +2,53 @@
 set -eu
 # No command writes to a file that it reads. This needs a real shell's redirections.
 
+ulimit -f 1000  # A command that reads its own output would otherwise fill the disk.
+
 printf 'aaaabbbbcc' > audio
 printf '0 chapter A\n' > cues
 "$PROGRAM" weave audio cues --interval 4 -o stream 2> report
 
-cp stream input
-status=0
-"$PROGRAM" extract - -o input < input 2> message || status=$?
-cmp input stream
-[ "$status" = 2 ]
+touch input other
+for file in input other; do
+  ln "$file" "$file.hard"
+  ln -s "$file" "$file.soft"
+done
+
+failures=0
+
+# Runs a command line with `input` as a copy of a file. It has to exit so, and keep that copy.
+expect_exit() {
+  cp "$2" input
+  status=0
+  sh -c "\"\$PROGRAM\" $3" 2> message || status=$?
+  if [ "$status" != "$1" ] || ! cmp -s input "$2"; then
+    echo "wrong, with exit code $status: $3"
+    failures=$((failures + 1))
+  fi
+}
+
+# Each way to give an output is refused for the input, and accepted for another file.
+try_outputs() {
+  for output in '-o' '>>' '1<>' '-o /dev/stdout >>'; do
+    for link in '' .hard .soft; do
+      expect_exit 2 "$1" "$2 $output input$link"
+      expect_exit 0 "$1" "$2 $output other$link"
+    done
+  done
+}
+
+for source in input input.soft '- < input' '- <> input' '/dev/stdin < input'; do
+  try_outputs audio "weave $source cues"
+  for command in extract strip 'respace --interval 3'; do
+    try_outputs stream "$command $source"
+  done
+done
+
+for source in input input.soft '/dev/stdin < input'; do
+  try_outputs cues "weave audio $source"
+done
+
+# A device, a terminal or a socket can be both, since writing to it doesn't change what's read.
+expect_exit 0 cues 'weave - input < /dev/null > /dev/null'
+
+[ "$failures" = 0 ]
