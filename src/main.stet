@@ -93,9 +93,13 @@ fn respace(source: Path?, options: Respace) {
   io.print_error(report.render(outcomes, received.rate()))
 }
 
+// A shell may have redirected either standard stream to the other's file. Only a regular file can
+// be harmed, so a terminal or a socket may be both.
 fn refuse_overwrite(input: Path?, out: Path?) {
-  if input is some(source) and out is some(target) and io.is_same_file(source, target) {
-    fail cli.invalid("titleweave", "--out is one of the inputs")
+  source = io.stat(input else "/dev/stdin") else return
+  target = io.stat(out else "/dev/stdout") else return
+  if source.kind is :file and source.is_same_file(target) {
+    fail cli.invalid("titleweave", "the output is one of the inputs")
   }
 }
 
