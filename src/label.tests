@@ -19,6 +19,11 @@ test "another program's labels are read" {
   expect decode("StreamTitle='a|b | c';") == Label { chapter: "a", note: "b | c" }
 }
 
+test "another program's title isn't cut at a quote and a semicolon" {
+  expect decode("StreamTitle='Take 2: 'slower'; less breath';StreamUrl='';")
+    == Label { chapter: "Take 2: 'slower'; less breath" }
+}
+
 test "what isn't a label is refused" {
   expect decode(each("", "Title='a';", "StreamTitle='a", "StreamTitle='a';b';")) is none
   expect decode("StreamTitle='a\n0 chapter b';") is none
