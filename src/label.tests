@@ -24,6 +24,25 @@ test "another program's title isn't cut at a quote and a semicolon" {
     == Label { chapter: "Take 2: 'slower'; less breath" }
 }
 
+// Without our escapes, a title can't safely hold a backslash, a bar or the `='` of a field.
+fn unescaped_title(parts: [List<Glyph>], joint: Str) -> Text {
+  parts
+    .map(glyphs => title_of(glyphs.filter(glyph => glyph is not :backslash | :bar | :equals)))
+    .join(joint)
+    .trim()
+}
+
+test "quotes and separators survive in labels that weren't escaped" (
+  first: List<List<Glyph>>,
+  second: List<List<Glyph>>,
+) {
+  joint = each("';", "'; ", "';a=b")
+  fields = each("", "StreamUrl='';", " StreamUrl='a|b';", "adw_ad='true';x-id2='1';")
+  label = Label { chapter: unescaped_title(first, joint), note: unescaped_title(second, joint) }
+  title = if label.note.is_empty() { label.chapter } else { "{label.chapter} | {label.note}" }
+  expect decode("StreamTitle='{title}';{fields}") == label
+}
+
 test "what isn't a label is refused" {
   expect decode(each("", "Title='a';", "StreamTitle='a", "StreamTitle='a';b';")) is none
   expect decode("StreamTitle='a\n0 chapter b';") is none
