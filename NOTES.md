@@ -23,6 +23,6 @@
 - A stream that's read may end anywhere but inside its greeting or a block. So one that was cut off in its audio can't be told from a shorter one.
 - A greeting begins with `ICY 200`, `HTTP/1.0 200` or `HTTP/1.1 200`, and has one `icy-metaint` and no `Transfer-Encoding`. `respace` keeps its other headers, apart from `Content-Length`.
 - A block that isn't a UTF-8 `StreamTitle` stops every command, even `strip`, since it's the only sign that bytes were lost. Fields after the title, such as `StreamUrl`, are dropped.
-- In another program's label, the first bare `|` is taken to separate a chapter from a take.
+- In another program's label, the first bare `|` is taken to separate a chapter from a take. A bare `';` is part of the title, unless the label ends there or another field, such as `StreamUrl='`, begins.
 - A command refuses to write its result to a file that it reads, whether that's named or redirected. It can't see a file behind a pipe, and a shell's `>` empties one before the command starts.
 - Standard output may hold part of the result after a failure.

@@ -37,7 +37,7 @@ pub fn decode(bytes: [u8]) -> Label? {
   }
 
   if cues.has_control_character(try bytes.utf8()) { return none }
-  (chapter, after_chapter) = escaping.read_title(try bytes.strip_prefix(opening))
+  (chapter, after_chapter) = read_whole_title(try bytes.strip_prefix(opening))
   var note = List<u8>(), rest = after_chapter
 
   // Another program may have written several bars. Only the first is the separator.
@@ -49,17 +49,45 @@ pub fn decode(bytes: [u8]) -> Label? {
           and note == "|".bytes + plain_note(after_chapter))
     }
 
-    (part, after_part) = escaping.read_title(after_bar)
+    (part, after_part) = read_whole_title(after_bar)
     note += concat(["|", part])
     rest = after_part
   }
 
   fields = try rest.strip_prefix(closing)
-  if not (fields.is_empty() or (fields.contains("='") and fields.ends_with(closing))) {
-    return none
-  }
+  if not (fields.is_empty() or fields.ends_with(closing)) { return none }
 
   Label { chapter: (try chapter.utf8()).trim(), note: (try note.utf8()).trim_prefix("|").trim() }
+}
+
+// Reads a title, and returns it with the text that follows. Other programs don't escape a `';`, so
+// one only ends the title if nothing comes after it, or another field does.
+fn read_whole_title(text: [u8]) -> (List<u8>, [u8]) {
+  claim if after_title(text) is ['|', ..] | ['\'', ';'] {
+    result.0 == title_in(text) and result.1 == after_title(text)
+  }
+
+  var (title, rest) = escaping.read_title(text)
+  while rest.strip_prefix(closing) is some(more) and not (more.is_empty() or starts_field(more)) {
+    invariant if after_title(text) is ['|', ..] | ['\'', ';'] {
+      title == title_in(text) and rest == after_title(text)
+    }
+
+    (part, after_part) = escaping.read_title(more)
+    title += concat([closing, part])
+    rest = after_part
+  }
+
+  (title, rest)
+}
+
+const name_bytes = ascii_set_where(c => c is 'a'..='z' | 'A'..='Z' | '0'..='9' | '_' | '-')
+
+// True if the text begins with a field's name, as StreamUrl='…'; does.
+fn starts_field(text: [u8]) -> Bool {
+  field = text.trim_start()
+  name_size = field.skip(0, name_bytes)
+  name_size > 0 and field[name_size..].starts_with("='")
 }
 
 // The fewest cues that turn this label into `next`.

@@ -22,6 +22,7 @@ test "another program's labels are read" {
 test "another program's title isn't cut at a quote and a semicolon" {
   expect decode("StreamTitle='Take 2: 'slower'; less breath';StreamUrl='';")
     == Label { chapter: "Take 2: 'slower'; less breath" }
+  expect decode("StreamTitle='a';b';") == Label { chapter: "a';b" }
 }
 
 // Without our escapes, a title can't safely hold a backslash, a bar or the `='` of a field.
@@ -44,7 +45,7 @@ test "quotes and separators survive in labels that weren't escaped" (
 }
 
 test "what isn't a label is refused" {
-  expect decode(each("", "Title='a';", "StreamTitle='a", "StreamTitle='a';b';")) is none
+  expect decode(each("", "Title='a';", "StreamTitle='a", "StreamTitle='a';b")) is none
   expect decode("StreamTitle='a\n0 chapter b';") is none
   expect decode(concat(["StreamTitle='", [0xe9], "';"])) is none
   expect decode("StreamTitle='a';StreamUrl='b") is none
