@@ -29,6 +29,13 @@ test "a mistake names its line" {
   }
 }
 
+test "a list whose lines end in CR isn't taken for one long comment" {
+  expect parse("# Proof 3\r0 chapter A\r9 take 1\r") fails BadCue {
+    line_number: 1,
+    problem: :control_character,
+  }
+}
+
 test "a cue's line reads back" (at: Size, kind: Kind, glyphs: List<Glyph>) {
   cue = Cue { at, kind, title: title_of(glyphs) }
   expect parse(cue.line()) == [cue]
