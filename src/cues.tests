@@ -36,6 +36,40 @@ test "a list whose lines end in CR isn't taken for one long comment" {
   }
 }
 
+table Ending   | text: Str {
+  lf           | "\n"
+  cr_lf        | "\r\n"
+  cr           | "\r"
+  vertical_tab | "\u{b}"
+  form_feed    | "\u{c}"
+  next_line    | "\u{85}"
+}
+
+// A line without a kind is a comment.
+test "a list with odd line endings is read in full or refused" (lines: List<(Kind?, Ending)>) {
+  var list = "", expected = List<Cue>()
+  for at, (line_kind, ending) in lines {
+    if line_kind is some(kind) {
+      expected.push(Cue { at, kind, title: "A" })
+      list += "{at} {kind.word} A{ending.text}"
+    } else {
+      list += "# A{ending.text}"
+    }
+  }
+
+  found = parse(list) catch refusal {
+    expect refusal.problem is :control_character
+    expect lines.any(((_, ending)) => ending is not :lf | :cr_lf)
+    return
+  }
+
+  expect found == expected
+}
+
+test "a comment needn't be UTF-8" {
+  expect parse(concat(["#\tCaf", [0xe9, 0x85], "\n0 chapter A"])) == [chapter(0, "A")]
+}
+
 test "a cue's line reads back" (at: Size, kind: Kind, glyphs: List<Glyph>) {
   cue = Cue { at, kind, title: title_of(glyphs) }
   expect parse(cue.line()) == [cue]
