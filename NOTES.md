@@ -18,6 +18,7 @@
 ## Other rules
 - Cues may be listed in any order. At one position, chapters come before takes, and otherwise the later line wins.
 - A time that falls between two bytes goes to the later one. Times count from the file's first byte, so a tag or a header counts as audio.
+- A cue list's lines end in LF or CR LF. A comment that holds a lone CR, or any control character but a tab, is refused, since it could be hiding cues.
 - A title loses the spaces and tabs at its ends. It may hold a tab, but no other control character. An empty title clears the chapter or the take.
 - The first block comes after a whole interval, so a cue at 0 is one interval late. Audio that ends on a whole interval is followed by a block. Audio is never padded to make one.
 - A stream that's read may end anywhere but inside its greeting or a block. So one that was cut off in its audio can't be told from a shorter one.

@@ -43,7 +43,16 @@ pub fn parse(list: [u8], rate: Bitrate? = none) -> List<Cue> {
   for bytes in (list.strip_prefix("\u{feff}") else list).split('\n') {
     line_number += 1
     line = bytes.trim()
-    if line.is_empty() or line.starts_with("#") { continue }
+    if line.is_empty() { continue }
+    if line.starts_with("#") {
+      // A control character may be another system's line ending, with cues after it.
+      if has_control_character(line.utf8_lossy()) {
+        fail BadCue { line_number, problem: :control_character }
+      }
+
+      continue
+    }
+
     found.push(parse_line(line, rate) catch problem { fail BadCue { line_number, problem } })
   }
 
