@@ -27,3 +27,4 @@
 - In another program's label, the first bare `|` is taken to separate a chapter from a take. A bare `';` is part of the title, unless the label ends there or another field, such as `StreamUrl='`, begins.
 - A command refuses to write its result to a file that it reads, whether that's named or redirected. It can't see a file behind a pipe, and a shell's `>` empties one before the command starts.
 - Standard output may hold part of the result after a failure.
+- A report that can't be written gives exit code 2, though the result is complete by then.

@@ -1,6 +1,7 @@
 // The command line: its options, its files and its exit codes.
 import cli
 import io
+import unix { Stderr }
 import ./bitrate { Bitrate }
 import ./cues
 import ./framing { Interval }
@@ -56,7 +57,7 @@ fn weave(audio: Path?, cue_list: Path, options: Weave) {
       transfer.weave(edit input, list, options.interval, options.label_bytes, write).outcomes
   })
 
-  io.print_error(report.render(outcomes, options.bitrate))
+  print_report(outcomes, options.bitrate)
 }
 
 fn extract(source: Path?, out: Path?) {
@@ -90,7 +91,15 @@ fn respace(source: Path?, options: Respace) {
     ).outcomes
   })
 
-  io.print_error(report.render(outcomes, received.rate()))
+  print_report(outcomes, received.rate())
+}
+
+// Unlike `io.print_error`, this fails if the text is lost. A reader such as `head` may stop early.
+fn print_report(outcomes: [Outcome], rate: Bitrate?) {
+  written = Stderr.write(report.render(outcomes, rate) + "\n")
+  if written is :failed(reason) and reason is not :closed {
+    fail io.Error { path: "standard error", reason }
+  }
 }
 
 // A shell may have redirected either standard stream to the other's file. Only a regular file can
