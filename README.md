@@ -69,8 +69,8 @@ The proofs are about calls that return. They begin after the greeting and after 
 - A fitted label fits `--label-bytes`. One that already fits is left whole, and so is a chapter that fits by itself. A take is dropped only if the chapter is cut, or if not even its first character fits with an ellipsis.
 - A shortened title is the start of the original and an ellipsis. It's cut at the start of the character in which the room runs out, and never inside a code point. The unicode library says where a character starts, so that accents and emoji stay whole is only tested.
 - A label reads back with the same chapter and take, whole or shortened, for any titles that a cue list can give. What's made of another program's labels, and which blocks count as labels at all, is otherwise only tested.
-- A cue list that's accepted comes out in playing order, with chapters first at a tie.
-- A time that's accepted becomes the first byte position that isn't before it.
+- A cue list that's accepted comes out in playing order, with chapters first at a tie. That it has every line's cue is only tested.
+- A time, once it's read, becomes the first byte position that isn't before it at the `--bitrate` that you give. Nothing checks that rate against the audio.
 
 **Checked by the compiler:** no command writes a file except by the one library call that saves all of it or nothing.
 
@@ -82,4 +82,5 @@ The proofs are about calls that return. They begin after the greeting and after 
 - The report's text: its rows, its lateness and its summary.
 - That `send` in src/transfer.stet, which keeps the proofs' record of the output, really writes it.
 - That a crash, a failing disk or a damaged stream leaves any command's `--out` file either as it was or complete.
+- That no command writes its result to a file that it reads, and that a lost report is an error.
 - That the commands finish, and don't panic.
