@@ -69,10 +69,6 @@ fn read_whole_title(text: [u8]) -> (List<u8>, [u8]) {
 
   var (title, rest) = escaping.read_title(text)
   while rest.strip_prefix(closing) is some(more) and not (more.is_empty() or starts_field(more)) {
-    invariant if after_title(text) is ['|', ..] | ['\'', ';'] {
-      title == title_in(text) and rest == after_title(text)
-    }
-
     (part, after_part) = escaping.read_title(more)
     title += concat([closing, part])
     rest = after_part

@@ -123,6 +123,8 @@ proof fn rebuilds_one_more(list: [Cue], changes: [Cue], notices: [Notice], lates
 
   after_both(list, changes)
   label.asked_for_by_first(list + changes, latest.at, list.size + changes.size)
+
+  // The new cues come after every earlier label, so they change none of those.
   prove every notice in notices {
     asked_for(list + changes, notice.at) == asked_for(list, notice.at)
   } by {
