@@ -64,6 +64,21 @@ test "weave takes times, and reports lateness in seconds, as the README shows" w
   })
 }
 
+test "a time counts from the end of the cover art" with scenarios {
+  stderr = """
+    cue at  label at           late by  result  cue
+    660010    663552  3542 B (0.443 s)  shown   chapter One
+    1 of 1 cue shown, at most 3542 B (0.443 s) late\n
+    """
+  cover = concat(["ID3", [3, 0, 0, 0, 30, 66, 32], "c".repeat(500_000)])
+  with_tool(() => {
+    write_file("audio", concat([cover, "a".repeat(200_000)]))
+    write_file("cues", "0:20 chapter One")
+    expect run_command("weave audio cues --bitrate 64 -o new") == CommandResult { stderr }
+    expect run_command("extract new") == CommandResult { stdout: "663552 chapter One\n" }
+  })
+}
+
 test "weave refuses bad input, and leaves the output alone" with scenarios {
   with_tool(() => {
     write_file("timed", "0 chapter A\n0:01 take 1")
