@@ -372,3 +372,89 @@ test "respacing keeps the audio, and is the same as extracting and weaving" (
     expect output_of("weave audio found --interval {second}") == respaced
   })
 }
+
+type TagVersion = u8 where 2 <= it <= 4
+type TagRevision = u8 where it < 255
+type TagSize = Int where 0 <= it < 1 << 28
+data Tag { version: TagVersion, revision: TagRevision, flags: u8, size: TagSize }
+
+fn Tag.length(self) -> Int {
+  @size + if @version == 4 and @flags / 16 % 2 == 1 { 20 } else { 10 }
+}
+
+// A long tag is cut short, so that it claims more than the audio holds.
+fn Tag.bytes(self) -> List<u8> {
+  size = [21, 14, 7, 0].map(shift => u8((@size >> shift) & 127))
+  concat(["ID3", [@version, @revision, @flags], size, "c".repeat(min(@length() - 10, 200))])
+}
+
+// Any one of these bytes turns a tag into plain audio.
+table Flaw     | index: Int | byte: u8 {
+  first_letter | 0          | 'i'
+  last_letter  | 2          | '2'
+  old_version  | 3          | 1
+  new_version  | 3          | 5
+  revision     | 4          | 255
+  first_size   | 6          | 128
+  second_size  | 7          | 128
+  third_size   | 8          | 128
+  last_size    | 9          | 128
+}
+
+type Opening = tag(Tag) | two_tags(Tag, Tag) | flawed(Tag, Flaw) | late(Tag)
+
+// Its bytes, and the position that times count from.
+fn Opening.build(self) -> (List<u8>, Int) {
+  match self {
+    :tag(only) => (only.bytes(), only.length())
+    :two_tags(first, second) => (first.bytes() + second.bytes(), first.length())
+    :late(only) => (concat(["a", only.bytes()]), 0)
+    :flawed(only, flaw) => {
+      var bytes = only.bytes()
+      bytes[flaw.index] = flaw.byte
+      (bytes, 0)
+    }
+  }
+}
+
+// Two of these count from the tag's end, so that times and byte positions often tie.
+type Spelling = time | bytes_after_tag | bytes
+
+test "a time is the byte position that far past the tag, however the audio arrives" (
+  opening: Opening,
+  marks: List<(Spelling, SmallPosition, cues.Kind)>,
+  interval: SmallInterval,
+  piece_size: SmallInterval,
+) with scenarios {
+  (front, origin) = opening.build()
+  sound = concat([front, audio])
+  var mixed = "", positions = ""
+  for i, (spelling, count, kind) in marks {
+    // At 8 kbit/s, a byte lasts a millisecond.
+    at = if spelling is :bytes { count } else { origin + count }
+    position = if spelling is :time { "0:00.{count.zero_pad(3)}" } else { "{at}" }
+    mixed += "{position} {kind.word} {i}\n"
+    positions += "{at} {kind.word} {i}\n"
+  }
+
+  options = "--bitrate 8 --interval {interval}"
+  with_tool(() => {
+    write_file("audio", sound)
+    write_file("mixed", mixed)
+    write_file("positions", positions)
+    expected = run_command("weave audio positions {options} -o expected")
+    expect run_command("weave audio mixed {options} -o from_file") == expected
+    expect read_file_bytes("from_file") == read_file_bytes("expected")
+    expect output_of("strip from_file") == sound
+
+    process = start_command("weave - mixed {options} -o from_pipe")
+    for piece in sound.chunks(piece_size) {
+      process.type_bytes(piece)
+      _ = tasks.sleep(10ms)
+    }
+
+    process.close_input()
+    expect process.wait_for_exit(1m) == 0 and process.stderr() == expected.stderr
+    expect read_file_bytes("from_pipe") == read_file_bytes("expected")
+  })
+}
