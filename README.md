@@ -20,7 +20,9 @@ titleweave extract small.icy                  # prints a cue list
 titleweave strip small.icy | cmp - book.mp3   # the same audio
 ```
 
-Audio and streams are handled as they arrive, and may be `-` for standard input. Without `-o`, the result goes to standard output. Times need `--bitrate`, and assume that it's constant from the file's first byte. For a variable rate, or a file that begins with a large tag, give byte positions.
+Audio and streams are handled as they arrive, and may be `-` for standard input. Without `-o`, the result goes to standard output. Times need `--bitrate`, and assume that it's constant. For a variable rate, give byte positions.
+
+If the audio begins with an ID3v2 tag, as an MP3 with cover art does, times count from the end of that tag. Byte positions, the interval and the report's positions count from the file's first byte, and the tag is woven like any other audio. Only that one tag is skipped. A second tag, or any other kind of header, counts as playing time, and so makes timed labels early.
 
 The exit code is 1 for a bad cue list or stream, and 2 for a bad option or a file that can't be read or written. A cue that can't be shown isn't an error.
 

@@ -9,6 +9,13 @@ pub table Kind | word: Str {
 // `at` is the number of audio bytes that come before the cue.
 pub data Cue { at: Size, kind: Kind, title: Text }
 
+// A time is held as the bytes that have played by then, which don't include the audio's leading
+// tag.
+pub type Position = from_start(Size) | after_tag(Size)
+
+// A cue as its line gives it, before the audio has been seen.
+pub data Entry { line_number: Int, position: Position, kind: Kind, title: Text }
+
 pub table Problem   | message: LogLine {
   not_utf8          | "it isn't UTF-8"
   control_character | "it has a control character"
@@ -24,22 +31,13 @@ pub BadCue is Shown {
   fn text(self) -> LogLine { "line {@line_number} of the cue list: {@problem.message}" }
 }
 
-// Returns the cues in playing order. At one position, chapters come before takes, so that a take
-// belongs to the chapter that starts with it. Other ties keep the order of their lines.
-pub fn parse(list: [u8], rate: Bitrate? = none) -> List<Cue> {
+// Returns the entries in the order of their lines.
+pub fn parse(list: [u8], rate: Bitrate? = none) -> List<Entry> {
   claim if succeeds {
-    every cue in result { is_title(cue.title) }
+    every entry in result { is_title(entry.title) }
   }
 
-  claim if succeeds {
-    every i in 1..result.size {
-      (first, second) = (result[i - 1], result[i])
-      first.at < second.at
-        or (first.at == second.at and not (first.kind is :note and second.kind is :chapter))
-    }
-  }
-
-  var found = List<Cue>(), line_number = 0
+  var found = List<Entry>(), line_number = 0
   for bytes in (list.strip_prefix("\u{feff}") else list).split('\n') {
     line_number += 1
     line = bytes.trim()
@@ -53,25 +51,58 @@ pub fn parse(list: [u8], rate: Bitrate? = none) -> List<Cue> {
       continue
     }
 
-    found.push(parse_line(line, rate) catch problem { fail BadCue { line_number, problem } })
+    entry = parse_line(line, line_number, rate) catch problem {
+      fail BadCue { line_number, problem }
+    }
+
+    found.push(entry)
   }
 
-  found.sort_by(cue => (cue.at, cue.kind is :note))
   found
 }
 
-fn parse_line(bytes: [u8], rate: Bitrate?) -> Cue {
+// Returns the cues in playing order. At one position, chapters come before takes, so that a take
+// belongs to the chapter that starts with it. Other ties keep the order of their lines.
+pub fn place(entries: [Entry], tag_length: Size) -> List<Cue> {
+  claim if succeeds and every entry in entries { is_title(entry.title) } {
+    every cue in result { is_title(cue.title) }
+  }
+
+  claim if succeeds {
+    every i in 1..result.size {
+      (first, second) = (result[i - 1], result[i])
+      first.at < second.at
+        or (first.at == second.at and not (first.kind is :note and second.kind is :chapter))
+    }
+  }
+
+  var placed = entries.map(entry => entry.cue(tag_length))
+  placed.sort_by(cue => (cue.at, cue.kind is :note))
+  placed
+}
+
+fn Entry.cue(self, tag_length: Size) -> Cue {
+  at = match @position {
+    :from_start(count) => count
+    :after_tag(count) => Size.of(tag_length + count)
+      else fail BadCue { line_number: @line_number, problem: :too_far }
+  }
+
+  Cue { at, kind: @kind, title: @title }
+}
+
+fn parse_line(bytes: [u8], line_number: Int, rate: Bitrate?) -> Entry {
   proved require bytes.is_empty() or not bytes[bytes.size - 1].is_space()
   claim if succeeds { is_title(result.title) }
 
   line = bytes.utf8() else fail Problem.not_utf8
   if has_control_character(line) { fail Problem.control_character }
-  (position, rest) = first_word(line)
+  (when, rest) = first_word(line)
   (word, title) = first_word(rest)
   proof printable_cut(line, line.size - title.size)
-  at = parse_position(position, rate)
+  position = parse_position(when, rate)
   kind = Kind.all.first_where(kind => kind.word == word) else fail Problem.bad_kind
-  Cue { at, kind, title }
+  Entry { line_number, position, kind, title }
 }
 
 const blank = ascii_set(" \t")
@@ -84,10 +115,14 @@ fn first_word(text: Str) -> (Str, Str) {
   (text[..end], text[end..].trim_start())
 }
 
-fn parse_position(text: Str, rate: Bitrate?) -> Size {
-  if text.parse_digits(10) is some(count) { return Size.of(count) else fail Problem.too_far }
+fn parse_position(text: Str, rate: Bitrate?) -> Position {
+  if text.parse_digits(10) is some(count) {
+    return :from_start(Size.of(count) else fail Problem.too_far)
+  }
+
   time = bitrate.parse_time(text) else fail Problem.bad_position
-  bitrate.position_at(time, rate else fail Problem.no_bitrate) else fail Problem.too_far
+  played = bitrate.position_at(time, rate else fail Problem.no_bitrate) else fail Problem.too_far
+  :after_tag(played)
 }
 
 // A title can't have one, since it could end a line or pass for padding. Tabs are allowed.

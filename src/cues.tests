@@ -1,18 +1,33 @@
 import ./samples { Glyph, chapter, note, title_of }
 
+fn cues_in(list: [u8], rate: Bitrate? = none, tag_length: Size = 0) -> List<Cue> {
+  place(parse(list, rate), tag_length)
+}
+
 test "comments, blank lines, CR LF and a byte-order mark are skipped" {
-  expect parse("\u{feff}# Proof 3\r\n\r\n  0\tchapter  One  # two \r\n9 take")
+  expect cues_in("\u{feff}# Proof 3\r\n\r\n  0\tchapter  One  # two \r\n9 take")
     == [chapter(0, "One  # two"), note(9, "")]
-  expect parse("") == []
+  expect cues_in("") == []
 }
 
 test "times and byte positions can be mixed" {
-  expect parse("0:01.5 take b\n100 take a", 128) == [note(100, "a"), note(24_000, "b")]
+  expect cues_in("0:01.5 take b\n100 take a", 128) == [note(100, "a"), note(24_000, "b")]
 }
 
 test "cues are sorted, with chapters first at a tie" {
-  expect parse("5 take z\n5 take y\n5 chapter B\n0 chapter A")
+  expect cues_in("5 take z\n5 take y\n5 chapter B\n0 chapter A")
     == [chapter(0, "A"), chapter(5, "B"), note(5, "z"), note(5, "y")]
+}
+
+test "a tag moves only the times, and ties are settled where they end up" {
+  expect cues_in("0:00 take y\n16 take z\n0:00 chapter B\n12 chapter A", 8, tag_length: 16)
+    == [chapter(12, "A"), chapter(16, "B"), note(16, "y"), note(16, "z")]
+}
+
+test "a time that the tag pushes past the largest position names its line" {
+  list = "0 chapter A\n1200959900632:07.926 take a"
+  expect cues_in(list, 8, tag_length: 10) == [chapter(0, "A"), note(1 << 56, "a")]
+  expect cues_in(list, 8, tag_length: 11) fails BadCue { line_number: 2, problem: :too_far }
 }
 
 test "a mistake names its line" {
@@ -57,7 +72,7 @@ test "a list with odd line endings is read in full or refused" (lines: List<(Kin
     }
   }
 
-  found = parse(list) catch refusal {
+  found = cues_in(list) catch refusal {
     expect refusal.problem is :control_character
     expect lines.any(((_, ending)) => ending is not :lf | :cr_lf)
     return
@@ -67,10 +82,10 @@ test "a list with odd line endings is read in full or refused" (lines: List<(Kin
 }
 
 test "a comment needn't be UTF-8" {
-  expect parse(concat(["#\tCaf", [0xe9, 0x85], "\n0 chapter A"])) == [chapter(0, "A")]
+  expect cues_in(concat(["#\tCaf", [0xe9, 0x85], "\n0 chapter A"])) == [chapter(0, "A")]
 }
 
 test "a cue's line reads back" (at: Size, kind: Kind, glyphs: List<Glyph>) {
   cue = Cue { at, kind, title: title_of(glyphs) }
-  expect parse(cue.line()) == [cue]
+  expect cues_in(cue.line()) == [cue]
 }

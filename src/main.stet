@@ -48,13 +48,13 @@ fn weave(audio: Path?, cue_list: Path, options: Weave) {
   out = options.out?.path()
   refuse_overwrite(audio, out)
   refuse_overwrite(cue_list, out)
-  list = cues.parse(io.read(cue_list), options.bitrate)
+  entries = cues.parse(io.read(cue_list), options.bitrate)
 
   var input = io.reader_or_stdin(audio), outcomes = List<Outcome>()
   io.save_or_print(out, write => {
     write(Greeting(options.interval, options.bitrate).encode())
     outcomes =
-      transfer.weave(edit input, list, options.interval, options.label_bytes, write).outcomes
+      transfer.weave(edit input, entries, options.interval, options.label_bytes, write).outcomes
   })
 
   print_report(outcomes, options.bitrate)

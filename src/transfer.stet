@@ -1,11 +1,12 @@
 // What each command does after the greeting: it reads its input to the end, and writes as it goes.
 import io
-import ./cues { Cue }
+import ./cues { Cue, Entry }
 import ./framing { Interval, audio_in, notices_in }
 import ./label { Capacity }
 import ./plan { Plan }
 import ./schedule { Outcome }
 import ./stream { is_reading, rebuilds }
+import ./tag
 import ./weaver { Weaver }
 
 // For the proofs, all the bytes that a command has written.
@@ -14,25 +15,34 @@ pub type Sent = ProofOnly<List<u8>>
 pub data Woven { outcomes: List<Outcome>, sent: Sent }
 pub data Extracted { cues: ProofOnly<List<Cue>>, sent: Sent }
 
-// `list` has to be in playing order.
 pub fn weave(
   edit input: io.Reader,
-  take list: List<Cue>,
+  entries: [Entry],
   interval: Interval,
   capacity: Capacity,
   write: fn([u8]) fails io.Error,
 ) -> Woven {
   spec start = (old input).position()
-  spec wanted = Plan { cues: old list, interval, capacity }
 
   claim never uses files except [files.read, write]
   claim every contents: List<u8> {
-    if succeeds and is_reading(old input, contents) { result.is_for(wanted, contents[start..]) }
+    if succeeds and is_reading(old input, contents) {
+      audio = contents[start..]
+      result.is_for(
+        Plan { cues: cues.place(entries, tag.length(audio)), interval, capacity },
+        audio,
+      )
+    }
   }
+
+  // A pipe may deliver the tag's header in pieces.
+  _ = input.fill(tag.header_size)
+  list = cues.place(entries, tag.length(input.buffered()))
+  spec wanted = Plan { cues: list, interval, capacity }
 
   var weaver = Weaver(interval, capacity), sent: Sent = proof_only([])
   for i, cue in take list {
-    invariant weaver.plan() == Plan { ..wanted, cues: (old list)[..i] }
+    invariant weaver.plan() == Plan { ..wanted, cues: wanted.cues[..i] }
 
     weaver.add_cue(cue)
   }
