@@ -373,6 +373,77 @@ test "respacing keeps the audio, and is the same as extracting and weaving" (
   })
 }
 
+const small_tag = "ID3\u{3}\u{0}\u{0}\u{0}\u{0}\u{0}\u{6}COVER!"
+const speech = "abcdefghijklmnopqrstuvwxyz012345"
+
+// Expects exactly these titles at these positions, at 8 kbit/s, and returns the report.
+fn expect_labels(sound: Str, list: Str, interval: Int, labels: [(Int, Str)]) -> Text {
+  var expected = concat(["ICY 200 OK\r\nicy-br: 8\r\nicy-metaint: {interval}\r\n\r\n"])
+  for i, byte in sound.bytes {
+    expected.push(byte)
+    if labels.first_where(((at, _)) => at == i + 1) is some((_, title)) {
+      expected += concat([[2], "StreamTitle='{title}';".pad_end(32, '\u{0}')])
+    } else if (i + 1) % interval == 0 {
+      expected.push(0)
+    }
+  }
+
+  write_file("audio", sound)
+  write_file("cues", list)
+  rest = "cues --bitrate 8 --interval {interval}"
+  ended = run_command("weave audio {rest}")
+  expect ended.exit_code == 0 and ended.stdout.bytes == expected
+  expect run_command("weave - {rest}", input: sound) == ended
+  expect run_command("strip -", input: expected) == CommandResult { stdout: sound }
+  ended.stderr
+}
+
+test "a tag is woven as audio, and moves only the timed cues" with scenarios {
+  mixed = "24 take Take 2\n0:00.008 chapter Two\n12 chapter Slate\n"
+  with_tool(() => {
+    stderr = expect_labels(small_tag + speech, "0:00.010 chapter One\n", 16, [(32, "One")])
+    expect stderr.contains("26        32  6 B (0.006 s)  shown")
+    _ = expect_labels(small_tag + speech, mixed, 8, [(16, "Slate"), (24, "Two | Take 2")])
+  })
+}
+
+test "times skip a footer in version 4, and version 3 has none" with scenarios {
+  fields = "\u{4}\u{0}\u{10}\u{0}\u{0}\u{1}\u{2}"
+  newer = "ID3{fields}{"c".repeat(130)}3DI{fields}{speech}"
+  older = "ID3\u{3}\u{0}\u{10}\u{0}\u{0}\u{0}\u{6}COVER!{speech}"
+  with_tool(() => {
+    list = "0:00 chapter One\n"
+    _ = expect_labels(newer, list + "0:00.001 take 1\n", 10, [(150, "One"), (160, "One | 1")])
+    _ = expect_labels(older, list, 8, [(16, "One")])
+  })
+}
+
+test "a bad header, a short one and a second tag all count as playing time" with scenarios {
+  bad_size = "ID3\u{3}\u{0}\u{0}\u{0}\u{0}é"
+  with_tool(() => {
+    _ = expect_labels(bad_size + speech, "0:00.010 chapter One\n", 16, [(16, "One")])
+    _ = expect_labels(small_tag[..9], "0:00 chapter One\n", 4, [(4, "One")])
+    _ = expect_labels(small_tag + small_tag + speech, "0:00 chapter One\n", 16, [(16, "One")])
+  })
+}
+
+test "a tag that claims more than the audio holds leaves no block for a time" with scenarios {
+  sound = "ID3\u{3}\u{0}\u{0}\u{0}\u{0}\u{1}\u{0}{speech}"
+  with_tool(() => {
+    stderr = expect_labels(sound, "0:00 chapter One\n20 chapter Bytes\n", 16, [(32, "Bytes")])
+    expect stderr.contains("138         -               -  after last block  chapter One")
+  })
+}
+
+test "a bad cue list is refused without opening the audio or waiting for it" with scenarios {
+  with_tool(() => {
+    write_file("cues", "0:01 take 1")
+    expect run_command("weave missing cues")
+      == refusal(1, "line 1 of the cue list: a time needs --bitrate")
+    expect start_command("weave - cues").wait_for_exit(1m) == 1
+  })
+}
+
 type TagVersion = u8 where 2 <= it <= 4
 type TagRevision = u8 where it < 255
 type TagSize = Int where 0 <= it < 1 << 28
