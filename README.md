@@ -60,6 +60,7 @@ The proofs are about calls that return. They begin after the greeting and after 
 
 **Proved of the commands,** however the input's bytes arrive:
 - `weave` writes your audio unchanged, with a block after each whole interval. The block has the latest chapter and take up to its position, fitted to the player, and is empty exactly when that label hasn't changed. A cue leaves no trace in the stream before its position.
+- `weave` places the cues by the tag's length as it's measured on the whole input, even if the tag's header arrives in pieces.
 - A take never hides, delays or shortens a chapter title: each block leaves the player with the chapter that it would have without any takes.
 - `strip` writes exactly the stream's audio, and the audio in a woven stream is exactly what was woven.
 - The cues that `extract` writes rebuild every label that it read, each at its block's position.
@@ -71,8 +72,8 @@ The proofs are about calls that return. They begin after the greeting and after 
 - A fitted label fits `--label-bytes`. One that already fits is left whole, and so is a chapter that fits by itself. A take is dropped only if the chapter is cut, or if not even its first character fits with an ellipsis.
 - A shortened title is the start of the original and an ellipsis. It's cut at the start of the character in which the room runs out, and never inside a code point. The unicode library says where a character starts, so that accents and emoji stay whole is only tested.
 - A label reads back with the same chapter and take, whole or shortened, for any titles that a cue list can give. What's made of another program's labels, and which blocks count as labels at all, is otherwise only tested.
-- A cue list that's accepted comes out in playing order, with chapters first at a tie. That it has every line's cue is only tested.
-- A time, once it's read, becomes the first byte position that isn't before it at the `--bitrate` that you give. Nothing checks that rate against the audio.
+- Each cue that's read is placed once: a byte position as it is, and a time with the tag's length added. They come out in the order of those positions, with chapters first at a tie. That every line's cue is read is only tested.
+- A time, once it's read, becomes the first byte position that isn't before it, counted from the tag's end at the `--bitrate` that you give. Nothing checks that rate against the audio. Finding the tag's end is only tested.
 
 **Checked by the compiler:** no command writes a file except by the one library call that saves all of it or nothing.
 
@@ -80,6 +81,7 @@ The proofs are about calls that return. They begin after the greeting and after 
 
 **Only tested:**
 - Reading cue lists and times, which includes reading back what `extract` wrote, and that the later line wins a tie.
+- Which audio begins with a tag, and how long that tag is.
 - Reading and writing greetings, and that each command gets the right options, files and interval.
 - The report's text: its rows, its lateness and its summary.
 - That `send` in src/transfer.stet, which keeps the proofs' record of the output, really writes it.

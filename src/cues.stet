@@ -13,6 +13,13 @@ pub data Cue { at: Size, kind: Kind, title: Text }
 // tag.
 pub type Position = from_start(Size) | after_tag(Size)
 
+spec fn Position.in_file(self, tag_length: Int) -> Int {
+  match self {
+    :from_start(count) => count
+    :after_tag(count) => tag_length + count
+  }
+}
+
 // A cue as its line gives it, before the audio has been seen.
 pub data Entry { line_number: Int, position: Position, kind: Kind, title: Text }
 
@@ -64,6 +71,14 @@ pub fn parse(list: [u8], rate: Bitrate? = none) -> List<Entry> {
 // Returns the cues in playing order. At one position, chapters come before takes, so that a take
 // belongs to the chapter that starts with it. Other ties keep the order of their lines.
 pub fn place(entries: [Entry], tag_length: Size) -> List<Cue> {
+  // Each entry gives one cue. A time moves by the tag's length, and a byte position stays.
+  claim if succeeds {
+    is_permutation(
+      result.map(cue => (Int(cue.at), cue.kind, cue.title)),
+      entries.map(entry => (entry.position.in_file(tag_length), entry.kind, entry.title)),
+    )
+  }
+
   claim if succeeds and every entry in entries { is_title(entry.title) } {
     every cue in result { is_title(cue.title) }
   }
@@ -116,6 +131,13 @@ fn first_word(text: Str) -> (Str, Str) {
 }
 
 fn parse_position(text: Str, rate: Bitrate?) -> Position {
+  // A time counts from the tag's end, and has been reached by its position.
+  claim if succeeds and bitrate.parse_time(text) is some(asked) {
+    rate is some(known)
+      and result is :after_tag(count)
+      and count * 8000 >= asked.units * known.units
+  }
+
   if text.parse_digits(10) is some(count) {
     return :from_start(Size.of(count) else fail Problem.too_far)
   }
