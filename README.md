@@ -54,6 +54,11 @@ A stream only records where its labels appear. So `extract` lists those position
 
 It's ICY (SHOUTcast) metadata. A greeting, `ICY 200 OK` with `icy-metaint: N`, ends at a blank line. After every N bytes of audio comes a block: a byte that counts 16-byte units, and then `StreamTitle='CHAPTER | TAKE';` in UTF-8, padded with zeros. A count of 0 means that nothing changed. In a title, a backslash goes before `\`, `|`, and a `;` that follows a `'`.
 
+Beware of what follows from this format:
+- **Other players show our backslashes,** since ICY has no escapes of its own. `respace` adds them to other programs' titles too, so `AC\DC` goes out as `AC\\DC`.
+- **A stream that's cut off in its audio strips without complaint,** since it has no length or checksum, and `Content-Length` isn't checked. So may one that lost or gained bytes in a silence of zeros. To be sure, compare the result with the original.
+- **Labels have to be UTF-8.** `strip`, `extract` and `respace` stop at one that they can't read, so a single Latin-1 title from another program keeps you from the rest of the audio.
+
 ## What's proved, and what's tested
 
 The proofs are about calls that return. They begin after the greeting and after the cue list has been read, and suppose that the input doesn't change while it's read. They end at the bytes that a command hands to its output. src/plan.stet says what the stream and the results have to be, and src/transfer.stet has each command's claims.
