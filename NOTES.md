@@ -1,18 +1,19 @@
 # Notes
 
 ## Open questions
-None.
+- Where an excerpt has no `--to`, or one beyond the audio, is a cue at or past the audio's end outside it? I took it that only an end that was asked for leaves cues out. So such a cue fares as in the whole stream: it's in the last block if that's at its very position, and otherwise "after last block". The same goes for the last chapter.
 
 ## Rules that must always hold
-1. Removing the labels gives me my file back, byte for byte and tag and all, however often it was re-spaced.
+1. Removing the labels gives me my file back, byte for byte and tag and all, however often it was re-spaced. From an excerpt it gives exactly the bytes that I asked for, so adjoining excerpts join up into my file.
 2. I never see a label before its cue, and every block brings my player up to date.
 3. A take note never hides, delays or shortens a chapter title.
 4. Quotes and separators in my titles come back as I wrote them.
 5. A label always fits its block, and a shortened title ends on a whole character.
-6. The report accounts for every cue: how late it appears, or why it doesn't.
+6. The report accounts for every cue that was read: how late it appears, or why it doesn't.
 7. A run that fails never leaves me a half-written `--out` file.
 8. A timed label never comes before its time, counted from the end of the leading tag.
 9. The same audio gives the same stream and report from a file as from a pipe, however few bytes arrive at once.
+10. After each of an excerpt's blocks, my player shows the chapter and take in force at that point of the whole book, leaving aside cues at or after the excerpt's end.
 
 ## Other rules
 - Cues may be listed in any order, and play in the order of their final positions, with the tag's length added to each time. At one position, chapters come before takes, and otherwise the later line wins.
@@ -30,10 +31,15 @@ None.
 - The first block comes after a whole interval, so a cue at 0 is one interval late. Audio that ends on a whole interval is followed by a block. Audio is never padded to make one.
 - A stream has no length or checksum, and `Content-Length` isn't checked. One that's read may end anywhere but inside its greeting or a block.
 - A greeting begins with `ICY 200`, `HTTP/1.0 200` or `HTTP/1.1 200`, and has one `icy-metaint` and no `Transfer-Encoding`. `respace` keeps its other headers, apart from `Content-Length`.
-- A block that isn't a UTF-8 `StreamTitle` stops every command, even `strip`, since it's the only sign that bytes were lost. That includes a Latin-1 label. Fields after the title, such as `StreamUrl`, are dropped.
+- A block that isn't a UTF-8 `StreamTitle` stops every command, even `strip`, since it's the only sign that bytes were lost. That includes a Latin-1 label, and a block before an excerpt's start. Fields after the title, such as `StreamUrl`, are dropped.
 - In another program's label, the first bare `|` is taken to separate a chapter from a take. A bare `';` is part of the title, unless the label ends there or another field, such as `StreamUrl='`, begins.
 - A command refuses to write its result to a file that it reads, whether that's named or redirected. It can't see a file behind a pipe, and a shell's `>` empties one before the command starts.
 - A file is read as far as it went when it was opened. To follow a recording that's still growing, pipe it in.
 - Standard output may hold part of the result after a failure.
 - The report shows a title's tabs and text-direction overrides as `�`. The stream keeps them.
 - A report that can't be written gives exit code 2, though the result is complete by then.
+- A chapter or take that a cue at an excerpt's very start replaces isn't carried, so it's "outside excerpt" and not "too close". A take with no chapter before it is carried by itself.
+- `--from 0` is an excerpt too, so its report has the first line, and it's refused if the audio is empty. `--from 0:00` leaves out the leading tag, and `--to 0:00` is the tag alone.
+- `--chapter` is refused if the next chapter cue is at the same position, since the excerpt has no audio.
+- An excerpt's positions and title are checked before any output. A refusal that depends on the audio or its tag comes after the greeting, which still goes at once.
+- `respace` waits for the first ten bytes of audio only if `--from` or `--to` is a time. Labels among them that are at or after the end aren't checked or reported. An `icy-br` that isn't one number is no known rate.
