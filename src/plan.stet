@@ -1,13 +1,18 @@
 // The stream that a cue list calls for, worked out from scratch at each byte. None of this runs:
 // the weaver is proved to write it.
+//
+// Here the audio is the span's alone, and a block's position counts from the span's start. A cue's
+// counts from the whole file's first byte.
 part proofs/plan
 
 import ./cues { Cue }
 import ./framing { Notice, audio_in, block_of, notices_in, room_after }
 import ./label { Capacity, Titles, text_of }
-import ./schedule { Fate, Outcome, is_fate_in_block, is_replaced }
+import ./schedule { Fate, Outcome, is_fate_in_block, is_outside, is_replaced }
+import ./span { Span }
 
-pub spec data Plan { cues: List<Cue>, interval: Int, capacity: Capacity } where interval >= 1
+pub spec data Plan { cues: List<Cue>, interval: Int, capacity: Capacity, span: Span }
+  where interval >= 1
 
 // The whole stream after the greeting.
 pub spec fn Plan.stream(self, audio: [u8]) -> [u8] {
@@ -28,14 +33,17 @@ pub spec fn Plan.text_at(self, block: Int) -> [u8] {
 
 // What the player shows after the block at this position. It starts with nothing, at 0.
 pub spec fn Plan.label_at(self, block: Int) -> Titles {
-  if block <= 0 { Titles {} } else { label.asked_for(@cues, block).shown_in(@capacity) }
+  if block <= 0 { Titles {} } else { label.asked_for(@cues, @cutoff(block)).shown_in(@capacity) }
 }
 
-// The first block at or after a position.
-pub spec fn Plan.block_for(self, at: Int) -> Int {
-  claim result % @interval == 0 and result - @interval < max(at, 1) <= result
+// The latest position in the file whose cues count at this block.
+pub spec fn Plan.cutoff(self, block: Int) -> Int { @span.cutoff(@span.start + block) }
 
-  max(at, 1).ceil_div(@interval) * @interval
+// The first block at or after a position in the file.
+pub spec fn Plan.block_for(self, at: Int) -> Int {
+  claim result % @interval == 0 and result - @interval < max(at - @span.start, 1) <= result
+
+  max(at - @span.start, 1).ceil_div(@interval) * @interval
 }
 
 // True if this is what to report of the cue at index `i`, when the audio reaches its block.
@@ -43,14 +51,22 @@ pub spec fn Plan.is_fate(self, i: Int, fate: Fate) -> Bool {
   require 0 <= i < @cues.size
 
   block = @block_for(@cues[i].at)
-  if is_replaced(@cues, i, block) { return fate is :too_close }
-  is_fate_in_block(fate, @cues[i], @label_at(block), not @text_at(block).is_empty(), block)
+  if is_replaced(@cues, i, @cutoff(block)) { return fate is :too_close }
+  is_fate_in_block(
+    fate,
+    @cues[i],
+    @label_at(block),
+    not @text_at(block).is_empty(),
+    @span.start + block,
+  )
 }
 
 // True if this gives each cue its result, for `audio_size` bytes of audio.
 pub spec fn Plan.is_report(self, outcomes: [Outcome], audio_size: Int) -> Bool {
   outcomes.map(outcome => outcome.cue) == @cues and every i, outcome in outcomes {
-    if @block_for(outcome.cue.at) > audio_size {
+    if is_outside(@cues, i, @span) {
+      outcome.fate is :outside_excerpt
+    } else if @block_for(outcome.cue.at) > audio_size {
       outcome.fate is :after_last_block
     } else {
       @is_fate(i, outcome.fate)
@@ -90,7 +106,7 @@ pub proof fn stream_reads_back(plan: Plan, audio: [u8]) {
       == if (count - 1) % interval == interval - 1 { 0 } else { (count - 1) % interval + 1 }
     if count % interval == 0 {
       text = plan.text_at(count)
-      label.shown_text_fits(label.asked_for(plan.cues, count), plan.capacity)
+      label.shown_text_fits(label.asked_for(plan.cues, plan.cutoff(count)), plan.capacity)
       framing.block_reads_back(text)
       framing.parts_join(earlier + [last], block_of(text), interval, interval)
       framing.notices_join(earlier + [last], block_of(text), interval, interval, 0)
@@ -101,7 +117,7 @@ pub proof fn stream_reads_back(plan: Plan, audio: [u8]) {
 
 // A cue leaves no trace in the stream until the audio has reached it.
 pub proof fn cue_is_never_early(plan: Plan, cue: Cue, audio: [u8]) {
-  require audio.size < cue.at
+  require audio.is_empty() or plan.span.start + audio.size < cue.at
 
   claim plan.adding(cue).stream(audio) == plan.stream(audio)
   decreases audio.size
@@ -132,5 +148,5 @@ pub proof fn takes_never_affect_chapter(plan: Plan, block: Int) {
 
   claim plan.label_at(block).chapter == without_takes.label_at(block).chapter
 
-  chapter_ignores_takes(plan.cues, block)
+  chapter_ignores_takes(plan.cues, plan.cutoff(block))
 }

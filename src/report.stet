@@ -53,5 +53,6 @@ fn describe(fate: Fate) -> Str {
     :too_close => "too close"
     :no_room => "without room"
     :after_last_block => "after last block"
+    :outside_excerpt => "outside excerpt"
   }
 }

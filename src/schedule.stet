@@ -1,6 +1,7 @@
 // Decides which label each block carries, and what becomes of each cue.
 import ./cues { Cue }
 import ./label { Capacity, Label, Titles }
+import ./span { Span }
 
 pub type Fate =
   | shown(at: Size, is_shortened: Bool)
@@ -8,13 +9,17 @@ pub type Fate =
   | too_close  // A later cue replaces it before the next block.
   | no_room    // It's a take, and the chapter fills the label.
   | after_last_block
+  | outside_excerpt  // It's neither inside the span nor carried into it.
 
 pub data Outcome { cue: Cue, fate: Fate }
 
 // `fates` has an entry for each cue that a block has reached. `current` is the label that those
 // cues ask for, and `showing` is as much of it as fits.
+//
+// The first block reaches every cue before the span too, which carries in those still in force.
 pub type Schedule {
   pub readonly capacity: Capacity,
+  pub readonly span: Span,
   pub readonly cues: List<Cue> = [],
   pub readonly fates: List<Fate> = [],
   pub readonly current: Label = Label {},
@@ -28,24 +33,27 @@ pub type Schedule {
   claim @current == Label {}.after(@cues[..@fates.size])
   claim @showing.titles() == @current.shown_in(@capacity)
 
-pub fn Schedule.new(capacity: Capacity) -> Schedule { Schedule { capacity } }
+pub fn Schedule.new(capacity: Capacity, span: Span = Span {}) -> Schedule {
+  Schedule { capacity, span }
+}
 
 pub fn Schedule.add(edit self, take cue: Cue) {
   require @cues.is_empty() or @cues[@cues.size - 1].at <= cue.at
 
   claim @cues == old @cues + [old cue]
   claim @fates == old @fates and @showing == old @showing and @capacity == old @capacity
+  claim @span == old @span
 
   @cues.push(cue)
 }
 
 // The label for the block that follows `position` bytes of audio, or none if nothing changed.
 pub fn Schedule.label_at(edit self, position: Size) -> Label? {
-  require @fates.is_empty() or @cues[@fates.size - 1].at <= position
+  require @fates.is_empty() or is_due(@cues[@fates.size - 1], position, @span)
 
   // The label is made from all the cues up to this position, and from no later one.
-  claim @cues == old @cues and @capacity == old @capacity
-  claim every i, cue in @cues { (i < @fates.size) == (cue.at <= position) }
+  claim @cues == old @cues and @capacity == old @capacity and @span == old @span
+  claim every i, cue in @cues { (i < @fates.size) == (cue.at <= @span.cutoff(position)) }
   claim @showing
     == if @fates.size > old @fates.size { @current.fitted(@capacity) } else { old @showing }
 
@@ -56,7 +64,7 @@ pub fn Schedule.label_at(edit self, position: Size) -> Label? {
   // Each cue that it reaches gets its fate, and earlier ones keep theirs.
   claim (old @fates).is_prefix_of(@fates)
   claim every i in old @fates.size..@fates.size {
-    if is_replaced(@cues, i, position) {
+    if is_replaced(@cues, i, @span.cutoff(position)) {
       @fates[i] is :too_close
     } else {
       is_fate_in_block(@fates[i], @cues[i], @showing.titles(), result is not none, position)
@@ -65,7 +73,7 @@ pub fn Schedule.label_at(edit self, position: Size) -> Label? {
 
   start = @fates.size
   var end = start
-  while end < @cues.size and @cues[end].at <= position {
+  while end < @cues.size and is_due(@cues[end], position, @span) {
     cue = @cues[end]
     match cue.kind {
       :chapter => @current = Label { chapter: cue.title }
@@ -79,14 +87,19 @@ pub fn Schedule.label_at(edit self, position: Size) -> Label? {
   fitted = @current.fitted(@capacity)
   is_news = fitted != @showing
   prove every i in start..end {
-    is_replaced(@cues, i, position) == is_replaced(@cues[start..end], i - start, position)
+    is_replaced(@cues, i, @span.cutoff(position))
+      == is_replaced(@cues[start..end], i - start, position)
   } by {
-    replaced_among_due(@cues, start, end, i, position)
+    replaced_among_due(@cues, start, end, i, @span.cutoff(position))
   }
 
   @fates.append(fates_of(@cues[start..end], fitted, is_news, position))
   @showing = fitted
   if is_news { @showing } else { none }
+}
+
+fn is_due(cue: Cue, position: Size, span: Span) -> Bool {
+  cue.at <= position and not span.is_over_at(cue.at)
 }
 
 // What becomes of the cues that compete for one block, whose label is `fitted`.
@@ -131,12 +144,36 @@ pub fn Schedule.outcomes(self) -> List<Outcome> {
   // Every cue is accounted for, and none appeared before its position.
   claim result.map(outcome => outcome.cue) == @cues
   claim every outcome in result { is_never_early(outcome.cue, outcome.fate) }
-  claim every i, outcome in result { outcome.fate == (@fates.get(i) else :after_last_block) }
+  claim every i, outcome in result {
+    outcome.fate
+      == if is_outside(@cues, i, @span) {
+        :outside_excerpt
+      } else {
+        @fates.get(i) else :after_last_block
+      }
+  }
 
-  List.filled_by(@cues.size, i => Outcome {
-    cue: @cues[i],
-    fate: @fates.get(i) else :after_last_block,
+  // Only these two can be in force at the start.
+  last_cue = @cues.find_last_where(cue => cue.at <= @span.start)
+  last_chapter = @cues.find_last_where(cue => cue.at <= @span.start and cue.kind is :chapter)
+  List.filled_by(@cues.size, i => {
+    cue = @cues[i]
+    is_inside = cue.at >= @span.start and not @span.is_over_at(cue.at)
+    is_included = is_inside or last_cue == i or last_chapter == i
+    Outcome {
+      cue,
+      fate: if is_included { @fates.get(i) else :after_last_block } else { :outside_excerpt },
+    }
   })
+}
+
+// True if the cue is at or after the span's end, or is before its start and no longer in force
+// there.
+pub spec fn is_outside(list: [Cue], i: Int, span: Span) -> Bool {
+  require 0 <= i < list.size
+
+  (span.end is some(end) and list[i].at >= end)
+    or (list[i].at < span.start and is_replaced(list, i, span.start))
 }
 
 spec fn is_never_early(cue: Cue, fate: Fate) -> Bool {
@@ -168,7 +205,7 @@ pub spec fn is_fate_in_block(
       is_sent and not is_left_out and at == block and is_shortened == (title != cue.title.bytes)
     :unchanged => not is_sent and not is_left_out
     :no_room => is_left_out
-    :too_close | :after_last_block => false
+    :too_close | :after_last_block | :outside_excerpt => false
   }
 }
 

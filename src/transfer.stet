@@ -5,6 +5,7 @@ import ./framing { Interval, audio_in, notices_in }
 import ./label { Capacity }
 import ./plan { Plan }
 import ./schedule { Outcome }
+import ./span { Span }
 import ./stream { is_reading, rebuilds }
 import ./tag
 import ./weaver { Weaver }
@@ -29,7 +30,7 @@ pub fn weave(
     if succeeds and is_reading(old input, contents) {
       audio = contents[start..]
       result.is_for(
-        Plan { cues: cues.place(entries, tag.length(audio)), interval, capacity },
+        Plan { cues: cues.place(entries, tag.length(audio)), interval, capacity, span: Span {} },
         audio,
       )
     }
@@ -38,7 +39,7 @@ pub fn weave(
   // A pipe may deliver the tag's header in pieces.
   _ = input.fill(tag.header_size)
   list = cues.place(entries, tag.length(input.buffered()))
-  spec wanted = Plan { cues: list, interval, capacity }
+  spec wanted = Plan { cues: list, interval, capacity, span: Span {} }
 
   var weaver = Weaver(interval, capacity), sent: Sent = proof_only([])
   for i, cue in take list {
@@ -124,7 +125,7 @@ pub fn respace(
       list = result.outcomes.map(outcome => outcome.cue)
       rebuilds(list, notices_in(received, from, from, 0))
         and result.is_for(
-          Plan { cues: list, interval: to, capacity },
+          Plan { cues: list, interval: to, capacity, span: Span {} },
           audio_in(received, from, from),
         )
     }

@@ -4,8 +4,10 @@ import ./framing { Interval, audio_in, carries }
 import ./label { Capacity }
 import ./plan { Plan }
 import ./schedule { Outcome, Schedule }
+import ./span { Span }
 
-// `position` counts the audio so far, and `room` is how much more precedes the next block.
+// It's given all of the cues, but only the span's audio. `position` counts that audio so far, and
+// `room` is how much more precedes the next block.
 //
 // A block isn't written until more audio arrives or the stream is finished. So a cue that's added
 // right at a block's position, as happens when a stream is re-spaced, still gets into that block.
@@ -22,14 +24,19 @@ pub type Weaver {
   claim @position == @audio.size and @room <= @interval
   claim @last_block() >= 0 and @last_block() % @interval == 0
   claim every i, cue in @schedule.cues {
-    (i < @schedule.fates.size) == (@last_block() > 0 and cue.at <= @last_block())
+    (i < @schedule.fates.size) == (@last_block() > 0 and cue.at <= @plan().cutoff(@last_block()))
   }
   claim @schedule.showing.titles() == @plan().label_at(@last_block())
   claim @written + @held_back() == @plan().stream(@audio)
   claim every i, fate in @schedule.fates { @plan().is_fate(i, fate) }
 
 pub spec fn Weaver.plan(self) -> Plan {
-  Plan { cues: @schedule.cues, interval: @interval, capacity: @schedule.capacity }
+  Plan {
+    cues: @schedule.cues,
+    interval: @interval,
+    capacity: @schedule.capacity,
+    span: @schedule.span,
+  }
 }
 
 // The position of the latest block that it has written, or 0 if there's none.
@@ -39,17 +46,22 @@ spec fn Weaver.held_back(self) -> [u8] {
   if @room == 0 { framing.block_of(@plan().text_at(@position)) } else { [] }
 }
 
-pub fn Weaver.new(interval: Interval, capacity: Capacity) -> Weaver {
+pub fn Weaver.new(interval: Interval, capacity: Capacity, span: Span = Span {}) -> Weaver {
   claim result.interval == interval and result.room == interval and result.position == 0
   claim result.audio == [] and result.written == []
-  claim result.plan() == Plan { cues: [], interval, capacity }
+  claim result.plan() == Plan { cues: [], interval, capacity, span }
 
-  Weaver { interval, room: interval, schedule: Schedule(capacity) }
+  Weaver { interval, room: interval, schedule: Schedule(capacity, span) }
 }
+
+// How far it has got, counted from the whole file's first byte.
+pub fn Weaver.file_position(self) -> Size { @schedule.span.start + @position }
 
 // Cues have to be added in playing order, and in time for their blocks.
 pub fn Weaver.add_cue(edit self, take cue: Cue) {
-  require cue.at > @position or (cue.at == @position and (@position == 0 or @room < @interval))
+  require @position == 0
+    or cue.at > @file_position()
+    or (cue.at == @file_position() and @room < @interval)
 
   claim @plan() == (old self).plan().adding(old cue)
   claim @audio == old @audio and @written == old @written
@@ -59,7 +71,10 @@ pub fn Weaver.add_cue(edit self, take cue: Cue) {
     plan.cue_is_never_early(@plan(), cue, @audio[..@position - 1])
   }
 
-  proof if @position < cue.at { plan.cue_is_never_early(@plan(), cue, @audio) }
+  proof if @position == 0 or @file_position() < cue.at {
+    plan.cue_is_never_early(@plan(), cue, @audio)
+  }
+
   prove every i, fate in @schedule.fates { @plan().adding(cue).is_fate(i, fate) } by {
     plan.block_for_is_first(@plan(), @schedule.cues[i].at, @last_block())
     plan.earlier_fate_stays(@plan(), cue, i, fate)
@@ -133,12 +148,12 @@ fn Weaver.put_block(edit self, edit out: List<u8>) {
   claim (old out).is_prefix_of(out) and framing.is_block(out[(old out).size..])
 
   spec block = @held_back()
-  match @schedule.label_at(@position) {
+  match @schedule.label_at(@file_position()) {
     some(changed) => framing.put_block(edit out, changed.encode())
     none => framing.put_block(edit out, [])
   }
 
-  proof label.asked_for_by_first(@schedule.cues, @position, @schedule.fates.size)
+  proof label.asked_for_by_first(@schedule.cues, @plan().cutoff(@position), @schedule.fates.size)
 
   @written = proof_only(@written + block)
   @room = @interval

@@ -16,6 +16,13 @@ test "a cue that's added at a block's position gets into that block" {
   expect weaver.finish() == concat([[1], "StreamTitle='A';"])
 }
 
+test "a span's blocks count from its start" {
+  var weaver = Weaver(3, 32, Span { start: 10, end: 19 })
+  for cue in [chapter(2, "A"), chapter(14, "B"), chapter(19, "C")] { weaver.add_cue(cue) }
+  expect weaver.weave("klmnopqrs") + weaver.finish()
+    == concat(["klm", [1], "StreamTitle='A';nop", [1], "StreamTitle='B';qrs", [0]])
+}
+
 // The model works out each block from scratch. Its titles need no escaping or shortening.
 fn model_title(list: [Cue], position: Int) -> Text {
   var chapter_title = "", suffix = ""

@@ -2,7 +2,7 @@
 part of plan
 
 pub proof fn earlier_label_stays(plan: Plan, cue: Cue, block: Int) {
-  require block <= 0 or block < cue.at
+  require block <= 0 or plan.span.start + block < cue.at
 
   claim plan.adding(cue).label_at(block) == plan.label_at(block)
 }
@@ -10,12 +10,12 @@ pub proof fn earlier_label_stays(plan: Plan, cue: Cue, block: Int) {
 pub proof fn block_for_is_first(plan: Plan, at: Int, block: Int) {
   require block % plan.interval == 0
 
-  claim (plan.block_for(at) <= block) == (block > 0 and at <= block)
+  claim (plan.block_for(at) <= block) == (block > 0 and at <= plan.span.start + block)
   claim (plan.block_for(at) < block + plan.interval) == (plan.block_for(at) <= block)
 }
 
 pub proof fn earlier_fate_stays(plan: Plan, cue: Cue, i: Int, fate: Fate) {
-  require 0 <= i < plan.cues.size, plan.block_for(plan.cues[i].at) < cue.at
+  require 0 <= i < plan.cues.size, plan.span.start + plan.block_for(plan.cues[i].at) < cue.at
 
   claim plan.adding(cue).is_fate(i, fate) == plan.is_fate(i, fate)
 }
