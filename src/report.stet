@@ -3,28 +3,41 @@ import unicode
 import ./bitrate { Bitrate }
 import ./schedule { Fate, Outcome }
 
+// The bytes of the whole file that an excerpt really holds.
+pub data Extent { start: Size, end: Size }
+
 // A table with a row for each cue, and then a summary. It has no final newline.
-pub fn render(outcomes: [Outcome], rate: Bitrate?) -> Text {
+pub fn render(outcomes: [Outcome], rate: Bitrate?, excerpt: Extent? = none) -> Text {
+  start = excerpt?.start else 0
+  heading = if excerpt is some(sent) { "excerpt from {sent.start} to {sent.end}\n" } else { "" }
   var rows: List<List<Text>> = [["cue at", "label at", "late by", "result", "cue"]]
-  rows += outcomes.map(outcome => row(outcome, rate))
-  unicode.format_table(rows, [:right, :right, :right, :left, :left]) + summary(outcomes, rate)
+  rows += outcomes.map(outcome => row(outcome, rate, start))
+  heading
+    + unicode.format_table(rows, [:right, :right, :right, :left, :left])
+    + summary(outcomes, rate, start)
 }
 
-fn row(outcome: Outcome, rate: Bitrate?) -> List<Text> {
+fn row(outcome: Outcome, rate: Bitrate?, start: Size) -> List<Text> {
   Outcome { cue, fate } = outcome
   [
     "{cue.at}",
     if fate is :shown(at, _) { "{at}" } else { "-" },
-    if lateness(outcome) is some(bytes) { distance(bytes, rate) } else { "-" },
+    if lateness(outcome, start) is some(bytes) { distance(bytes, rate) } else { "-" },
     describe(fate),
     "{cue.kind.word} {cue.title}",
   ]
 }
 
-fn summary(outcomes: [Outcome], rate: Bitrate?) -> Text {
-  delays = outcomes.filter_map(lateness)
+fn summary(outcomes: [Outcome], rate: Bitrate?, start: Size) -> Text {
+  delays = outcomes.filter_map(outcome => lateness(outcome, start))
   var text = "{delays.size.with_commas()} of {outcomes.size.with_noun("cue", "cues")} shown"
-  for fate in [Fate.too_close, Fate.no_room, Fate.unchanged, Fate.after_last_block] {
+  for fate in [
+    Fate.too_close,
+    Fate.no_room,
+    Fate.unchanged,
+    Fate.after_last_block,
+    Fate.outside_excerpt,
+  ] {
     count = outcomes.count(outcome => outcome.fate == fate)
     if count > 0 { text += ", {count.with_commas()} {describe(fate)}" }
   }
@@ -33,8 +46,9 @@ fn summary(outcomes: [Outcome], rate: Bitrate?) -> Text {
   text
 }
 
-fn lateness(outcome: Outcome) -> Size? {
-  if outcome.fate is :shown(at, _) { at - outcome.cue.at } else { none }
+// A cue that's carried into an excerpt is only late from its start.
+fn lateness(outcome: Outcome, start: Size) -> Size? {
+  if outcome.fate is :shown(at, _) { at - max(outcome.cue.at, start) } else { none }
 }
 
 fn distance(bytes: Size, rate: Bitrate?) -> Text {

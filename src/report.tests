@@ -30,6 +30,25 @@ test "with a bitrate, lateness is also a time" {
     """
 }
 
+test "an excerpt's report says what was sent, and counts a carried cue from the start" {
+  outcomes = [
+    Outcome { cue: chapter(0, "A"), fate: :shown(18, false) },
+    Outcome { cue: note(2, "1"), fate: :outside_excerpt },
+    Outcome { cue: note(20, "2"), fate: :shown(26, false) },
+    Outcome { cue: note(27, "3"), fate: :after_last_block },
+  ]
+
+  expect render(outcomes, none, Extent { start: 10, end: 30 }) == """
+    excerpt from 10 to 30
+    cue at  label at  late by  result            cue
+         0        18      8 B  shown             chapter A
+         2         -        -  outside excerpt   take 1
+        20        26      6 B  shown             take 2
+        27         -        -  after last block  take 3
+    2 of 4 cues shown, 1 after last block, 1 outside excerpt, at most 8 B late
+    """
+}
+
 test "a long list has a row for every cue, and the summary counts them all" {
   outcomes = List.filled_by(3600, i => Outcome {
     cue: note(i, "{i}"),
