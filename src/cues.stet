@@ -13,10 +13,18 @@ pub data Cue { at: Size, kind: Kind, title: Text }
 // tag.
 pub type Position = from_start(Size) | after_tag(Size)
 
-spec fn Position.in_file(self, tag_length: Int) -> Int {
+pub spec fn Position.in_file(self, tag_length: Int) -> Int {
   match self {
     :from_start(count) => count
     :after_tag(count) => tag_length + count
+  }
+}
+
+// Where it is in the file, or none if the tag takes it too far.
+pub fn Position.place(self, tag_length: Size) -> Size? {
+  match self {
+    :from_start(count) => count
+    :after_tag(count) => Size.of(tag_length + count)
   }
 }
 
@@ -97,12 +105,7 @@ pub fn place(entries: [Entry], tag_length: Size) -> List<Cue> {
 }
 
 fn Entry.cue(self, tag_length: Size) -> Cue {
-  at = match @position {
-    :from_start(count) => count
-    :after_tag(count) => Size.of(tag_length + count)
-      else fail BadCue { line_number: @line_number, problem: :too_far }
-  }
-
+  at = @position.place(tag_length) else fail BadCue { line_number: @line_number, problem: :too_far }
   Cue { at, kind: @kind, title: @title }
 }
 
@@ -130,7 +133,7 @@ fn first_word(text: Str) -> (Str, Str) {
   (text[..end], text[end..].trim_start())
 }
 
-fn parse_position(text: Str, rate: Bitrate?) -> Position {
+pub fn parse_position(text: Str, rate: Bitrate?) -> Position {
   // A time counts from the tag's end, and has been reached by its position.
   claim if succeeds and bitrate.parse_time(text) is some(asked) {
     rate is some(known)

@@ -4,6 +4,7 @@ import io
 import unix { Stderr }
 import ./bitrate { Bitrate }
 import ./cues
+import ./excerpt { Extent }
 import ./framing { Interval }
 import ./greeting { Greeting }
 import ./label { Capacity }
@@ -22,7 +23,9 @@ type Command =
 data Weave {
   interval: Interval = 8192,  // audio bytes between label blocks
   label_bytes: Capacity = label.max_capacity,  // the largest label that the player can hold
-  bitrate: Bitrate?,  // the audio's constant rate, which lets cues be times
+  bitrate: Bitrate?,  // the audio's constant rate, which lets positions be times
+  from: Text?,  // send the audio from this byte position or time
+  to: Text?,  // send the audio up to this byte position or time
   out: cli.File?,  // write here, and not to standard output
 }
 
@@ -39,7 +42,13 @@ data Output {
 Command is cli.Cli
 Respace is cli.Cli { out as "-o --out FILE" }
 Output is cli.Cli { out as "-o --out FILE" }
-Weave is cli.Cli { bitrate as "--bitrate KBPS", out as "-o --out FILE" }
+
+Weave is cli.Cli {
+  bitrate as "--bitrate KBPS",
+  from as "--from POSITION",
+  to as "--to POSITION",
+  out as "-o --out FILE"
+}
 
 // No command writes a file except by the one call that saves all of it or nothing.
 claim never uses files except [files.read, io.save_or_print]
@@ -49,15 +58,17 @@ fn weave(audio: Path?, cue_list: Path, options: Weave) {
   refuse_overwrite(audio, out)
   refuse_overwrite(cue_list, out)
   entries = cues.parse(io.read(cue_list), options.bitrate)
+  request = excerpt.between(options.from, options.to, options.bitrate)
 
-  var input = io.reader_or_stdin(audio), outcomes = List<Outcome>()
+  var input = io.reader_or_stdin(audio), outcomes = List<Outcome>(), extent: Extent? = none
   io.save_or_print(out, write => {
     write(Greeting(options.interval, options.bitrate).encode())
-    outcomes =
-      transfer.weave(edit input, entries, options.interval, options.label_bytes, write).outcomes
+    woven =
+      transfer.weave(edit input, entries, request, options.interval, options.label_bytes, write)
+    (outcomes, extent) = (woven.outcomes, woven.extent)
   })
 
-  print_report(outcomes, options.bitrate)
+  print_report(outcomes, options.bitrate, extent)
 }
 
 fn extract(source: Path?, out: Path?) {
@@ -91,12 +102,12 @@ fn respace(source: Path?, options: Respace) {
     ).outcomes
   })
 
-  print_report(outcomes, received.rate())
+  print_report(outcomes, received.rate(), none)
 }
 
 // Unlike `io.print_error`, this fails if the text is lost. A reader such as `head` may stop early.
-fn print_report(outcomes: [Outcome], rate: Bitrate?) {
-  written = Stderr.write(report.render(outcomes, rate) + "\n")
+fn print_report(outcomes: [Outcome], rate: Bitrate?, extent: Extent?) {
+  written = Stderr.write(report.render(outcomes, rate, extent) + "\n")
   if written is :failed(reason) and reason is not :closed {
     fail io.Error { path: "standard error", reason }
   }
@@ -127,6 +138,7 @@ fn main() -> u8 {
       cues.BadCue(e) => io.report(1, "titleweave: {e}")
       greeting.Problem(e) => io.report(1, "titleweave: {e}")
       stream.Damage(e) => io.report(1, "titleweave: {e}")
+      excerpt.Refusal(e) => io.report(2, "titleweave: {e}")
       io.Error(e) => io.report(2, "titleweave: {e}")
       cli.Error(e) => cli.report(e)
     }

@@ -529,3 +529,111 @@ test "a time is the byte position that far past the tag, however the audio arriv
     expect read_file_bytes("from_pipe") == read_file_bytes("expected")
   })
 }
+
+const book = "abcdefghijklmnopqrstuvwxyz0123456789ABCDEFGHIJKL"
+const book_cues = """
+  0 chapter One
+  2 take Take 1
+  6 take Take 2
+  20 chapter Two
+  30 take Pickup
+  36 chapter Three
+  """
+
+fn with_book(scene: fn()) {
+  with_tool(() => {
+    write_file("book", book)
+    write_file("cues", book_cues)
+    scene()
+  })
+}
+
+// A block of two units, for a title that needs no escapes.
+fn block(title: Str) -> Text {
+  "\u{2}StreamTitle='{title}';{"\u{0}".repeat(17 - title.size)}"
+}
+
+test "weave sends an excerpt, with the chapter and take that are in force" with scenarios {
+  stdout = "ICY 200 OK\r\nicy-metaint: 8\r\n\r\n"
+    + "klmnopqr{block("One | Take 2")}stuvwxyz{block("Two")}01234567{block("Two | Pickup")}"
+  stderr = """
+    excerpt from 10 to 34
+    cue at  label at  late by  result           cue
+         0        18      8 B  shown            chapter One
+         2         -        -  outside excerpt  take Take 1
+         6        18      8 B  shown            take Take 2
+        20        26      6 B  shown            chapter Two
+        30        34      4 B  shown            take Pickup
+        36         -        -  outside excerpt  chapter Three
+    4 of 6 cues shown, 2 outside excerpt, at most 8 B late\n
+    """
+  with_book(() => {
+    expect run_command("weave book cues --interval 8 --from 10 --to 34")
+      == CommandResult { stdout, stderr }
+  })
+}
+
+test "an excerpt's times count from the tag's end, and may go beyond the audio" with scenarios {
+  list = "0:00 chapter One\n0:00.004 take Take 1\n0:00.030 take Take 2\n0:00.044 chapter Two\n"
+  with_tool(() => {
+    write_file("cues", list)
+    ended = run_command(
+      "weave - cues --interval 8 --bitrate 8 --from 0:00.030 --to 1:00:00",
+      input: small_tag + book,
+    )
+    expect ended.exit_code == 0 and ended.stderr.starts_with("excerpt from 46 to 64\n")
+    expect ended.stdout
+      == "ICY 200 OK\r\nicy-br: 8\r\nicy-metaint: 8\r\n\r\n"
+        + "456789AB{block("One | Take 2")}CDEFGHIJ{block("Two")}KL"
+  })
+}
+
+test "carried cues are fitted to the player" with scenarios {
+  with_book(() => {
+    write_file("cues", "0 chapter Down the Rabbit-Hole\n4 take Take 1\n40 chapter Tears\n")
+    ended = run_command("weave book cues --interval 10 --label-bytes 32 --from 25")
+    expect ended.exit_code == 0
+    expect ended.stderr.contains("shortened") and ended.stderr.contains("without room")
+    expect ended.stdout
+      == "ICY 200 OK\r\nicy-metaint: 10\r\n\r\n"
+        + "z012345678{block("Down the Rabbi…")}9ABCDEFGHI{block("Tears")}JKL"
+  })
+}
+
+const no_rate = "a time needs a bitrate, from weave's --bitrate or a stream's icy-br"
+const ends_too_soon = "the excerpt has no audio, since its end isn't after its start"
+const starts_too_late = "the excerpt has no audio, since the audio doesn't go past its start at"
+
+test "weave refuses a bad excerpt, and leaves the output alone" with scenarios {
+  with_book(() => {
+    for (options, message) in [
+      ("--from x", "--from: expected a byte position such as 48000, or a time such as 1:02:03.5"),
+      ("--to 72057594037927937", "--to: the position is too large"),
+      ("--to 0:01", "--to: {no_rate}"),
+      ("--from 9 --to 9", "{ends_too_soon}"),
+      ("--from 9 --to 0:00.009 --bitrate 8", "{ends_too_soon}"),
+      ("--from 48", "{starts_too_late} 48"),
+      ("--from 72057594037927936", "{starts_too_late} 72057594037927936"),
+    ] {
+      expect run_command("weave book cues {options} -o woven") == refusal(2, message)
+      expect read_file("woven") == woven
+    }
+  })
+}
+
+test "empty audio is refused only for an excerpt" with scenarios {
+  with_tool(() => {
+    expect run_command("weave - cues -o new", input: "").exit_code == 0
+    expect run_command("weave - cues --from 0 -o new", input: "")
+      == refusal(2, "{starts_too_late} 0")
+  })
+}
+
+test "weave finishes at the excerpt's end, though the pipe stays open" with scenarios {
+  with_book(() => {
+    process = start_command("weave - cues --interval 4 --from 16 --to 20 -o new")
+    process.type_text(book[..20])
+    expect process.wait_for_exit(1m) == 0
+    expect read_file("new") == "ICY 200 OK\r\nicy-metaint: 4\r\n\r\nqrst{block("One | Take 2")}"
+  })
+}

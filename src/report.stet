@@ -1,15 +1,13 @@
 // Tells the studio how late each label appears, and which cues aren't shown.
 import unicode
 import ./bitrate { Bitrate }
+import ./excerpt { Extent }
 import ./schedule { Fate, Outcome }
 
-// The bytes of the whole file that an excerpt really holds.
-pub data Extent { start: Size, end: Size }
-
 // A table with a row for each cue, and then a summary. It has no final newline.
-pub fn render(outcomes: [Outcome], rate: Bitrate?, excerpt: Extent? = none) -> Text {
-  start = excerpt?.start else 0
-  heading = if excerpt is some(sent) { "excerpt from {sent.start} to {sent.end}\n" } else { "" }
+pub fn render(outcomes: [Outcome], rate: Bitrate?, extent: Extent? = none) -> Text {
+  start = extent?.start else 0
+  heading = if extent is some(sent) { "excerpt from {sent.start} to {sent.end}\n" } else { "" }
   var rows: List<List<Text>> = [["cue at", "label at", "late by", "result", "cue"]]
   rows += outcomes.map(outcome => row(outcome, rate, start))
   heading

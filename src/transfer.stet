@@ -1,6 +1,8 @@
-// What each command does after the greeting: it reads its input to the end, and writes as it goes.
+// What each command does after the greeting: it reads as much of its input as is asked for, and
+// writes as it goes.
 import io
 import ./cues { Cue, Entry }
+import ./excerpt { Extent, Request }
 import ./framing { Interval, audio_in, notices_in }
 import ./label { Capacity }
 import ./plan { Plan }
@@ -13,12 +15,13 @@ import ./weaver { Weaver }
 // For the proofs, all the bytes that a command has written.
 pub type Sent = ProofOnly<List<u8>>
 
-pub data Woven { outcomes: List<Outcome>, sent: Sent }
+pub data Woven { outcomes: List<Outcome>, extent: Extent?, span: ProofOnly<Span>, sent: Sent }
 pub data Extracted { cues: ProofOnly<List<Cue>>, sent: Sent }
 
 pub fn weave(
   edit input: io.Reader,
   entries: [Entry],
+  request: Request,
   interval: Interval,
   capacity: Capacity,
   write: fn([u8]) fails io.Error,
@@ -29,42 +32,49 @@ pub fn weave(
   claim every contents: List<u8> {
     if succeeds and is_reading(old input, contents) {
       audio = contents[start..]
-      result.is_for(
-        Plan { cues: cues.place(entries, tag.length(audio)), interval, capacity, span: Span {} },
-        audio,
-      )
+      list = cues.place(entries, tag.length(audio))
+      request.is_for(result.span, tag.length(audio))
+        and result.is_for(Plan { cues: list, interval, capacity, span: result.span }, audio)
     }
   }
 
   // A pipe may deliver the tag's header in pieces.
   _ = input.fill(tag.header_size)
-  list = cues.place(entries, tag.length(input.buffered()))
-  spec wanted = Plan { cues: list, interval, capacity, span: Span {} }
+  tag_length = tag.length(input.buffered())
+  list = cues.place(entries, tag_length)
+  span = request.span(tag_length)
+  spec wanted = Plan { cues: list, interval, capacity, span }
 
-  var weaver = Weaver(interval, capacity), sent: Sent = proof_only([])
+  var weaver = Weaver(interval, capacity, span), sent: Sent = proof_only([])
   for i, cue in take list {
     invariant weaver.plan() == Plan { ..wanted, cues: wanted.cues[..i] }
 
     weaver.add_cue(cue)
   }
 
-  while input.fill(1) > 0 {
+  var position: Size = 0
+  while not span.is_over_at(position) and input.fill(1) > 0 {
     invariant weaver.plan() == wanted and sent == weaver.written
-    invariant input.position() == start + weaver.audio.size
+    invariant input.position() == start + position
     invariant every contents: List<u8> {
-      if is_reading(old input, contents) { weaver.audio.is_prefix_of(contents[start..]) }
+      if is_reading(old input, contents) {
+        start + position <= contents.size
+          and weaver.audio == span.of(contents[start..start + position])
+      }
     }
 
-    send(weaver.weave(input.buffered()), write, edit sent)
+    send(weaver.weave(span.part_of(input.buffered(), position)), write, edit sent)
+    position += input.buffered().size
     input.skip(input.buffered().size)
   }
 
   prove every contents: List<u8> {
-    if is_reading(old input, contents) { contents[start..] == weaver.audio }
+    if is_reading(old input, contents) { span.of(contents[start..]) == weaver.audio }
   }
 
   send(weaver.finish(), write, edit sent)
-  Woven { outcomes: weaver.outcomes(), sent }
+  extent = request.extent(span.start, weaver.file_position())
+  Woven { outcomes: weaver.outcomes(), extent, span: proof_only(span), sent }
 }
 
 pub fn extract(
@@ -143,7 +153,7 @@ pub fn respace(
 
   prove weaver.audio == passed.audio and weaver.schedule.cues == passed.cues
   send(weaver.finish(), write, edit sent)
-  Woven { outcomes: weaver.outcomes(), sent }
+  Woven { outcomes: weaver.outcomes(), extent: none, span: proof_only(Span {}), sent }
 }
 
 // Every call of `write` is made here, so that `sent` is a true record of them.
@@ -152,7 +162,14 @@ fn send(bytes: [u8], write: fn([u8]) fails io.Error, edit sent: Sent) {
   sent = proof_only(sent + bytes)
 }
 
-// It's the stream and the report that the plan calls for.
+// It's the stream and the report that the plan calls for, given the whole file's audio.
 spec fn Woven.is_for(self, wanted: Plan, audio: [u8]) -> Bool {
-  @sent == wanted.stream(audio) and wanted.is_report(@outcomes, audio.size)
+  part = wanted.span.of(audio)
+  @sent == wanted.stream(part)
+    and wanted.is_report(@outcomes, part.size)
+    and if @extent is some(extent) {
+      extent.start == wanted.span.start and extent.end == extent.start + part.size and part.size > 0
+    } else {
+      wanted.span == Span {}
+    }
 }

@@ -1,0 +1,34 @@
+// At 8 kbit/s, a byte lasts a millisecond.
+fn span_between(from: Str?, to: Str?, tag_length: Size = 0) -> Span {
+  between(from, to, 8).span(tag_length)
+}
+
+test "either end may be left out" {
+  expect between(none, none, none) is :everything
+  expect span_between("5", none) == Span { start: 5 }
+  expect span_between(none, "5") == Span { end: 5 }
+}
+
+test "a tag moves only the times" {
+  expect span_between("0:00", "20", tag_length: 16) == Span { start: 16, end: 20 }
+  expect span_between("12", "0:00.001", tag_length: 16) == Span { start: 12, end: 17 }
+  expect span_between(none, "0:00", tag_length: 16) == Span { end: 16 }
+}
+
+test "an end has to be after its start, once the tag has moved them" {
+  expect between("5", each("5", "4"), none) fails :ends_too_soon
+  expect between("0:01", "0:01", 8) fails :ends_too_soon
+  expect between(none, "0", none) fails :ends_too_soon
+  expect span_between(none, "0:00") fails :ends_too_soon
+  expect span_between("0:00", "16", tag_length: 16) fails :ends_too_soon
+}
+
+test "a position that a cue list would refuse names its option" {
+  expect between(each("", "-1", "1.5", " 1"), none, 8) fails :bad_position(:from, :bad_position)
+  expect between("1", "72057594037927937", 8) fails :bad_position(:to, :too_far)
+  expect between("0:01", none, none) fails :bad_position(:from, :no_bitrate)
+
+  last_time = "1200959900632:07.926"
+  expect span_between(last_time, none, tag_length: 10) == Span { start: 1 << 56 }
+  expect span_between(last_time, none, tag_length: 11) fails :bad_position(:from, :too_far)
+}
