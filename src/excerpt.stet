@@ -1,10 +1,11 @@
 // Which part of the audio the command line asks for, and why that may be refused.
+import system
 import ./bitrate { Bitrate }
-import ./cues { Position }
+import ./cues { Cue, Entry, Position }
 import ./span { Span }
 
 // What's asked for, before the audio has been seen.
-pub type Request = everything | between(from: Position, to: Position?)
+pub type Request = everything | between(from: Position, to: Position?) | chapter(title: Text)
 
 // The bytes of the whole file that an excerpt really holds.
 pub data Extent { start: Size, end: Size }
@@ -14,7 +15,12 @@ pub table Bound | option: LogLine {
   to            | "--to"
 }
 
-pub type Refusal = bad_position(Bound, cues.Problem) | ends_too_soon | starts_too_late(Size)
+pub type Refusal =
+  | bad_position(Bound, cues.Problem)
+  | ends_too_soon
+  | starts_too_late(Size)
+  | no_chapter(Text)
+  | several_chapters(Text)
 
 pub Refusal is Shown {
   fn text(self) -> LogLine {
@@ -25,6 +31,9 @@ pub Refusal is Shown {
       :ends_too_soon => "the excerpt has no audio, since its end isn't after its start"
       :starts_too_late(start) =>
         "the excerpt has no audio, since the audio doesn't go past its start at {start}"
+      :no_chapter(title) => "no chapter cue has the title \"{system.unquoted_line(title)}\""
+      :several_chapters(title) =>
+        "several chapter cues have the title \"{system.unquoted_line(title)}\""
     }
   }
 }
@@ -44,6 +53,17 @@ pub fn between(from: Str?, to: Str?, rate: Bitrate?) -> Request {
   :between(start, end)
 }
 
+// Reads --chapter.
+pub fn chapter(title: Str, entries: [Entry]) -> Request {
+  claim succeeds == (entries.count(entry => entry.kind is :chapter and entry.title == title) == 1)
+
+  match entries.count(entry => entry.kind is :chapter and entry.title == title) {
+    0 => fail Refusal.no_chapter(title)
+    1 => :chapter(title)
+    else => fail Refusal.several_chapters(title)
+  }
+}
+
 fn Bound.parse(self, text: Str, rate: Bitrate?) -> Position {
   cues.parse_position(text, rate) catch problem { fail Refusal.bad_position(self, problem) }
 }
@@ -52,18 +72,27 @@ fn Bound.place(self, position: Position, tag_length: Size) -> Size {
   position.place(tag_length) else fail Refusal.bad_position(self, :too_far)
 }
 
-pub fn Request.span(self, tag_length: Size) -> Span {
-  claim if succeeds { @is_for(result, tag_length) }
+// `list` has the cues in playing order, and only a chapter needs it.
+pub fn Request.span(self, tag_length: Size, list: [Cue] = []) -> Span {
+  claim if succeeds { @is_for(result, tag_length, list) }
 
   match self {
     :everything => Span {}
-    :between(from, to) => {
-      start = Bound.from.place(from, tag_length)
-      end = Bound.to.place(to else return Span { start }, tag_length)
-      if end <= start { fail Refusal.ends_too_soon }
-      Span { start, end }
+    :between(from, none) => Span { start: Bound.from.place(from, tag_length) }
+    :between(from, some(to)) =>
+      span_of(Bound.from.place(from, tag_length), Bound.to.place(to, tag_length))
+    :chapter(title) => {
+      first = list.find_where(cue => cue.kind is :chapter and cue.title == title)
+        else panic("the title was found in the cue list")
+      next = list[first + 1..].first_where(cue => cue.kind is :chapter)
+      span_of(list[first].at, next?.at)
     }
   }
+}
+
+fn span_of(start: Size, end: Size?) -> Span {
+  if end is some(at) and at <= start { fail Refusal.ends_too_soon }
+  Span { start, end }
 }
 
 // What to report once the audio from `start` to `end` has been sent. Only an excerpt needs some.
@@ -74,12 +103,29 @@ pub fn Request.extent(self, start: Size, end: Size) -> Extent? {
 }
 
 // True if this is the span that's asked for.
-pub spec fn Request.is_for(self, span: Span, tag_length: Int) -> Bool {
+pub spec fn Request.is_for(self, span: Span, tag_length: Int, list: [Cue]) -> Bool {
   match self {
     :everything => span.start == 0 and span.end is none
     :between(from, none) => span.start == from.in_file(tag_length) and span.end is none
     :between(from, some(to)) => span.start == from.in_file(tag_length)
       and span.end is some(end)
       and end == to.in_file(tag_length)
+    :chapter(title) => any i in 0..list.size {
+      list[i].title == title and is_chapter(span, list, i)
+    }
   }
+}
+
+// True if the span goes from the chapter cue at index `i` to the next one, or has no end if that's
+// the last.
+spec fn is_chapter(span: Span, list: [Cue], i: Int) -> Bool {
+  require 0 <= i < list.size
+
+  later = list[i + 1..]
+  list[i].kind is :chapter
+    and span.start == list[i].at
+    and match later.find_where(cue => cue.kind is :chapter) {
+      some(next) => span.end == later[next].at
+      none => span.end is none
+    }
 }

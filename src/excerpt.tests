@@ -32,3 +32,28 @@ test "a position that a cue list would refuse names its option" {
   expect span_between(last_time, none, tag_length: 10) == Span { start: 1 << 56 }
   expect span_between(last_time, none, tag_length: 11) fails :bad_position(:from, :too_far)
 }
+
+fn span_of_chapter(title: Str, list: Str, tag_length: Size = 0) -> Span {
+  entries = cues.parse(list, 8)
+  chapter(title, entries).span(tag_length, cues.place(entries, tag_length))
+}
+
+test "a chapter ends at the next one in playing order, which a tag may change" {
+  list = "30 chapter C\n5 take B\n0:00.010 chapter B\n2 chapter A\n31 take 1"
+  expect span_of_chapter("A", list) == Span { start: 2, end: 10 }
+  expect span_of_chapter("B", list) == Span { start: 10, end: 30 }
+  expect span_of_chapter("C", list) == Span { start: 30 }
+  expect span_of_chapter("C", list, tag_length: 25) == Span { start: 30, end: 35 }
+}
+
+test "of two chapters at one position, only the later line has any audio" {
+  list = "4 chapter A\n4 chapter B\n9 chapter"
+  expect span_of_chapter("A", list) fails :ends_too_soon
+  expect span_of_chapter("B", list) == Span { start: 4, end: 9 }
+}
+
+test "a title has to be exactly one chapter's" {
+  list = "0 chapter One\n1 take Two\n2 chapter Again\n3 chapter Again"
+  expect span_of_chapter(each("one", "On", "One ", "Two", ""), list) fails :no_chapter(_)
+  expect span_of_chapter("Again", list) fails :several_chapters(_)
+}

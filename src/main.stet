@@ -26,6 +26,7 @@ data Weave {
   bitrate: Bitrate?,  // the audio's constant rate, which lets positions be times
   from: Text?,  // send the audio from this byte position or time
   to: Text?,  // send the audio up to this byte position or time
+  chapter: Text?,  // send just the chapter with this title
   out: cli.File?,  // write here, and not to standard output
 }
 
@@ -47,6 +48,7 @@ Weave is cli.Cli {
   bitrate as "--bitrate KBPS",
   from as "--from POSITION",
   to as "--to POSITION",
+  chapter as "--chapter TITLE",
   out as "-o --out FILE"
 }
 
@@ -57,8 +59,15 @@ fn weave(audio: Path?, cue_list: Path, options: Weave) {
   out = options.out?.path()
   refuse_overwrite(audio, out)
   refuse_overwrite(cue_list, out)
+  if options.chapter is not none and (options.from is not none or options.to is not none) {
+    fail cli.invalid("titleweave", "--chapter can't go with --from or --to")
+  }
+
   entries = cues.parse(io.read(cue_list), options.bitrate)
-  request = excerpt.between(options.from, options.to, options.bitrate)
+  request = match options.chapter {
+    some(title) => excerpt.chapter(title, entries)
+    none => excerpt.between(options.from, options.to, options.bitrate)
+  }
 
   var input = io.reader_or_stdin(audio), outcomes = List<Outcome>(), extent: Extent? = none
   io.save_or_print(out, write => {

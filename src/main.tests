@@ -637,3 +637,36 @@ test "weave finishes at the excerpt's end, though the pipe stays open" with scen
     expect read_file("new") == "ICY 200 OK\r\nicy-metaint: 4\r\n\r\nqrst{block("One | Take 2")}"
   })
 }
+
+test "weave sends one chapter" with scenarios {
+  with_book(() => {
+    ended = run_command("weave book cues --interval 8 --chapter Two")
+    expect ended == run_command("weave book cues --interval 8 --from 20 --to 36")
+    expect ended.exit_code == 0 and ended.stderr.contains("2 of 6 cues shown, 4 outside excerpt")
+    expect ended.stdout
+      == "ICY 200 OK\r\nicy-metaint: 8\r\n\r\n"
+        + "uvwxyz01{block("Two")}23456789{block("Two | Pickup")}"
+    expect run_command("weave book cues --chapter Three").stderr
+      .starts_with("excerpt from 36 to 48\n")
+  })
+}
+
+test "weave refuses a chapter that's in doubt or has no audio" with scenarios {
+  with_book(() => {
+    write_file("cues", "0 chapter Interlude\n16 chapter One\n32 chapter Interlude\n48 chapter End")
+    expect run_command("weave book cues --chapter Interlude")
+      == refusal(2, "several chapter cues have the title \"Interlude\"")
+    expect run_command("weave book cues --chapter Two")
+      == refusal(2, "no chapter cue has the title \"Two\"")
+    for (options, message) in [
+      ("Interlude", "\"Interlude\""),
+      ("End", "{starts_too_late} 48"),
+      ("One --from 0", "--chapter can't go with --from or --to"),
+      ("One --to 20", "--chapter can't go with --from or --to"),
+    ] {
+      refused = run_command("weave book cues --interval 8 --chapter {options} -o woven")
+      expect refused.exit_code == 2 and refused.stderr.contains(message)
+      expect read_file("woven") == woven
+    }
+  })
+}

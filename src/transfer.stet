@@ -33,7 +33,7 @@ pub fn weave(
     if succeeds and is_reading(old input, contents) {
       audio = contents[start..]
       list = cues.place(entries, tag.length(audio))
-      request.is_for(result.span, tag.length(audio))
+      request.is_for(result.span, tag.length(audio), list)
         and result.is_for(Plan { cues: list, interval, capacity, span: result.span }, audio)
     }
   }
@@ -42,7 +42,7 @@ pub fn weave(
   _ = input.fill(tag.header_size)
   tag_length = tag.length(input.buffered())
   list = cues.place(entries, tag_length)
-  span = request.span(tag_length)
+  span = request.span(tag_length, list)
   spec wanted = Plan { cues: list, interval, capacity, span }
 
   var weaver = Weaver(interval, capacity, span), sent: Sent = proof_only([])
