@@ -41,14 +41,16 @@ pub fn Splitter.new(interval: Interval) -> Splitter {
 }
 
 // Says what `unread` begins with, and moves past that. Returns none if it needs more bytes.
-pub fn Splitter.next(edit self, unread: [u8]) -> Piece? {
+pub fn Splitter.next(edit self, unread: [u8], max_audio: Int? = none) -> Piece? {
+  require max_audio is not some(most) or most >= 1
+
   claim @interval == old @interval
   claim if result is none { @room == old @room }
   claim if result is some(piece) { 1 <= piece.size <= unread.size }
 
   claim if result is some(piece) {
     match piece.content {
-      :audio => @room == old @room - piece.size
+      :audio => @room == old @room - piece.size and piece.size <= (max_audio else piece.size)
       :block => old @room == 0 and is_block(unread[..piece.size]) and @room == @interval
     }
   }
@@ -68,7 +70,7 @@ pub fn Splitter.next(edit self, unread: [u8]) -> Piece? {
 
   first = try unread.first()
   if @room > 0 {
-    size = min(@room, unread.size)
+    size = min(min(@room, max_audio else @room), unread.size)
     prove every later: [u8] {
       audio_in(unread + later, @interval, @room)
         == unread[..size] + audio_in(unread[size..] + later, @interval, @room - size)

@@ -39,31 +39,38 @@ pub spec data Passed { audio: List<u8> = [], cues: List<Cue> = [] }
 
 // Passes on all that follows the greeting, in order. A block that isn't a label stops it, because
 // bytes have probably been lost, and then audio can no longer be told from labels.
+//
+// Given an `end`, it returns after that much audio, without waiting for a block that's there.
 pub fn each_part<E>(
   edit input: io.Reader,
   interval: Interval,
+  end: Size?,
   handle: fn(Part) fails E,
 ) -> ProofOnly<Passed> {
   spec start = (old input).position()
+
+  require end != 0
 
   claim never uses files except [files.read, handle]
 
   // However the bytes arrive, it passes on all that they hold, and only refuses real damage.
   claim every contents: List<u8> {
     if succeeds and is_reading(old input, contents) {
-      is_all_of(result, contents[start..], interval)
+      is_all_of(result, contents[start..], interval, end)
     }
   }
 
   claim every contents: List<u8> {
-    if fails Damage and is_reading(old input, contents) { is_damaged(contents[start..], interval) }
+    if fails Damage and is_reading(old input, contents) {
+      is_damaged(contents[start..], interval, end)
+    }
   }
 
   var splitter = Splitter(interval), showing = Label {}, position: Size = 0
   var passed: ProofOnly<Passed> = proof_only(Passed {})
   spec var taken: [u8] = []
   proof nothing_is_read(interval)
-  while input.fill(1) > 0 {
+  while position != end and input.fill(1) > 0 {
     invariant input.name == (old input).name and input.end == (old input).end
     invariant splitter.interval == interval and position == passed.audio.size
     invariant input.position() == start + taken.size
@@ -72,12 +79,13 @@ pub fn each_part<E>(
     }
 
     invariant has_read(passed, taken, interval, splitter.room, showing)
+    invariant is_before(position - 1, end) and is_before(position + splitter.room - interval, end)
 
     spec room = splitter.room
-    piece = splitter.next(input.buffered()) else {
+    piece = splitter.next(input.buffered(), end.map(at => at - position)) else {
       wanted = input.buffered().size + 1
       if input.fill(wanted) >= wanted { continue }
-      proof cut_block_is_damage(passed, taken, interval, showing, input.buffered())
+      proof cut_block_is_damage(passed, taken, interval, showing, input.buffered(), end)
       prove every contents: List<u8> {
         if is_reading(old input, contents) { contents[start..] == taken + input.buffered() }
       }
@@ -98,9 +106,9 @@ pub fn each_part<E>(
         if not text.is_empty() {
           next = label.decode(text) else {
             prove every contents: List<u8> {
-              if is_reading(old input, contents) { is_damaged(contents[start..], interval) }
+              if is_reading(old input, contents) { is_damaged(contents[start..], interval, end) }
             } by {
-              bad_block_is_damage(passed, taken, interval, showing, bytes, contents[start..])
+              bad_block_is_damage(passed, taken, interval, showing, bytes, contents[start..], end)
             }
 
             fail Damage.not_a_label(position)
@@ -124,9 +132,10 @@ pub fn each_part<E>(
     input.skip(piece.size)
   }
 
-  proof all_is_read(passed, taken, interval, splitter.room, showing)
   prove every contents: List<u8> {
-    if is_reading(old input, contents) { contents[start..] == taken }
+    if is_reading(old input, contents) { is_all_of(passed, contents[start..], interval, end) }
+  } by {
+    all_is_read(passed, taken, interval, splitter.room, showing, contents[start..], end)
   }
 
   passed
@@ -153,13 +162,22 @@ pub spec fn is_reading(input: io.Reader, contents: [u8]) -> Bool {
     and input.position() <= contents.size
 }
 
-// The audio is exactly the stream's, and so are the labels that the cues make.
-spec fn is_all_of(passed: Passed, stream: [u8], interval: Int) -> Bool {
+// Up to the end, the audio is exactly the stream's, and so are the labels that the cues make.
+spec fn is_all_of(passed: Passed, stream: [u8], interval: Int, end: Size?) -> Bool {
   opaque
 
-  room_after(stream, interval, interval) >= 0
-    and passed.audio == audio_in(stream, interval, interval)
-    and rebuilds(passed.cues, notices_in(stream, interval, interval, 0))
+  audio = audio_in(stream, interval, interval)
+  not is_cut_short(stream, interval, end)
+    and passed.audio == audio[..min(end else audio.size, audio.size)]
+    and rebuilds(passed.cues, notices_before(stream, interval, end))
+}
+
+spec fn is_before(at: Int, end: Size?) -> Bool { end is not some(limit) or at < limit }
+
+pub spec fn notices_before(stream: [u8], interval: Int, end: Size?) -> [Notice] {
+  claim if end is none { result == notices_in(stream, interval, interval, 0) }
+
+  notices_in(stream, interval, interval, 0).filter(notice => is_before(notice.at, end))
 }
 
 // The cues up to each label's position make that label, and each cue is at a label.
@@ -170,12 +188,17 @@ pub spec fn rebuilds(list: [Cue], notices: [Notice]) -> Bool {
     }
 }
 
-// It ends inside a block, or has one that isn't a label.
-spec fn is_damaged(stream: [u8], interval: Int) -> Bool {
+// Before the end, it stops inside a block, or has one that isn't a label.
+spec fn is_damaged(stream: [u8], interval: Int, end: Size?) -> Bool {
   opaque
 
+  is_cut_short(stream, interval, end)
+    or any notice in notices_before(stream, interval, end) { reads_as(notice.text, none) }
+}
+
+spec fn is_cut_short(stream: [u8], interval: Int, end: Size?) -> Bool {
   room_after(stream, interval, interval) < 0
-    or any notice in notices_in(stream, interval, interval, 0) { reads_as(notice.text, none) }
+    and is_before(audio_in(stream, interval, interval).size, end)
 }
 
 spec fn reads_as(text: [u8], found: Label?) -> Bool {

@@ -94,7 +94,7 @@ pub fn extract(
   }
 
   var sent: Sent = proof_only([])
-  passed = stream.each_part(edit input, interval, part => {
+  passed = stream.each_part(edit input, interval, none, part => {
     if part is :cue(cue) { send(cue.line(), write, edit sent) }
   })
 
@@ -110,7 +110,7 @@ pub fn strip(edit input: io.Reader, interval: Interval, write: fn([u8]) fails io
   }
 
   var sent: Sent = proof_only([])
-  passed = stream.each_part(edit input, interval, part => {
+  passed = stream.each_part(edit input, interval, none, part => {
     if part is :audio(bytes) { send(bytes, write, edit sent) }
   })
 
@@ -142,7 +142,7 @@ pub fn respace(
   }
 
   var weaver = Weaver(to, capacity), sent: Sent = proof_only([])
-  passed = stream.each_part(edit input, from, part => {
+  passed = stream.each_part(edit input, from, none, part => {
     invariant sent == weaver.written
 
     match part {

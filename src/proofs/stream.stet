@@ -74,10 +74,20 @@ proof fn block_is_read(
   }
 }
 
-proof fn all_is_read(passed: Passed, taken: [u8], interval: Int, room: Int, showing: Label) {
-  require has_read(passed, taken, interval, room, showing)
+proof fn all_is_read(
+  passed: Passed,
+  taken: [u8],
+  interval: Int,
+  room: Int,
+  showing: Label,
+  whole: [u8],
+  end: Size?,
+) {
+  require has_read(passed, taken, interval, room, showing), taken.is_prefix_of(whole)
+  require is_before(passed.audio.size - 1, end), is_before(passed.audio.size + room - interval, end)
+  require taken == whole or not is_before(passed.audio.size, end)
 
-  claim is_all_of(passed, taken, interval)
+  claim is_all_of(passed, whole, interval, end)
 }
 
 proof fn cut_block_is_damage(
@@ -86,10 +96,12 @@ proof fn cut_block_is_damage(
   interval: Int,
   showing: Label,
   rest: [u8],
+  end: Size?,
 ) {
+  require is_before(passed.audio.size, end)
   require has_read(passed, taken, interval, 0, showing), 1 <= rest.size <= 16 * Int(rest[0])
 
-  claim is_damaged(taken + rest, interval)
+  claim is_damaged(taken + rest, interval, end)
 
   framing.parts_join(taken, rest, interval, interval)
 }
@@ -101,13 +113,15 @@ proof fn bad_block_is_damage(
   showing: Label,
   block: [u8],
   whole: [u8],
+  end: Size?,
 ) {
   spec text = framing.unpadded(block[1..])
 
   require framing.is_block(block), has_read(passed, taken, interval, 0, showing)
   require (taken + block).is_prefix_of(whole), not text.is_empty(), reads_as(text, none)
+  require is_before(passed.audio.size, end)
 
-  claim is_damaged(whole, interval)
+  claim is_damaged(whole, interval, end)
 
   rest = whole[taken.size..]
   framing.notices_join(taken, rest, interval, interval, 0)
