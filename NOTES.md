@@ -9,7 +9,7 @@
 3. A take note never hides, delays or shortens a chapter title.
 4. Quotes and separators in my titles come back as I wrote them.
 5. A label always fits its block, and a shortened title ends on a whole character.
-6. The report accounts for every cue that was read: how late it appears, or why it doesn't.
+6. The report accounts for every cue: how late it appears, or why it doesn't. For `respace`, those are the cues before any end that I asked for.
 7. A run that fails never leaves me a half-written `--out` file.
 8. A timed label never comes before its time, counted from the end of the leading tag.
 9. The same audio gives the same stream and report from a file as from a pipe, however few bytes arrive at once.
@@ -42,4 +42,4 @@
 - `--from 0` is an excerpt too, so its report has the first line, and it's refused if the audio is empty. `--from 0:00` leaves out the leading tag, and `--to 0:00` is the tag alone.
 - `--chapter` is refused if the next chapter cue is at the same position, since the excerpt has no audio.
 - An excerpt's positions and title are checked before any output. A refusal that depends on the audio or its tag comes after the greeting, which still goes at once.
-- `respace` waits for the first ten bytes of audio only if `--from` or `--to` is a time. Labels among them that are at or after the end aren't checked or reported. An `icy-br` that isn't one number is no known rate.
+- `respace` waits for the first ten bytes of audio only if `--from` or `--to` is a time. Damage among them is an error even if it's past the end, since it leaves the tag in doubt. Labels at or after the end never get a row. An `icy-br` that isn't one number is no known rate.

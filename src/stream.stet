@@ -34,6 +34,53 @@ pub fn read_greeting(edit input: io.Reader) -> Greeting {
   }
 }
 
+// Returns the first `count` bytes of audio, or all of it if there's less, and leaves them to be
+// read again. A damaged block among them is an error, since what follows it may not be audio.
+pub fn peek_audio(edit input: io.Reader, interval: Interval, count: Size) -> List<u8> {
+  spec start = (old input).position()
+
+  claim never uses files except [files.read]
+  claim input.name == (old input).name
+    and input.end == (old input).end
+    and input.position() == start
+  claim every contents: List<u8> {
+    if succeeds and is_reading(old input, contents) {
+      whole = audio_in(contents[start..], interval, interval)
+      result == whole[..min(count, whole.size)]
+    }
+  }
+
+  claim every contents: List<u8> {
+    if fails Damage and is_reading(old input, contents) {
+      is_damaged(contents[start..], interval, count)
+    }
+  }
+
+  var splitter = Splitter(interval), audio = List<u8>(), seen = 0
+  while audio.size < count and input.fill(seen + 1) > seen {
+    piece = splitter.next(input.buffered()[seen..], count - audio.size) else {
+      wanted = input.buffered().size + 1
+      if input.fill(wanted) >= wanted { continue }
+      fail Damage.cut_short(audio.size)
+    }
+
+    bytes = input.buffered()[seen..seen + piece.size]
+    match piece.content {
+      :audio => audio.extend(bytes)
+      :block => {
+        text = framing.block_text(bytes)
+        if not text.is_empty() and label.decode(text) is none {
+          fail Damage.not_a_label(audio.size)
+        }
+      }
+    }
+
+    seen += piece.size
+  }
+
+  audio
+}
+
 // For the proofs, all that has been passed on.
 pub spec data Passed { audio: List<u8> = [], cues: List<Cue> = [] }
 

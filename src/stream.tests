@@ -36,3 +36,23 @@ test "damage counts only before the end" {
   expect read_until(cut, 4) fails Damage.cut_short(3)
   expect read_until(garbled, 4) fails Damage.not_a_label(3)
 }
+
+fn peek(stream: Str, count: Size) -> Text {
+  var input = reader_of(stream)
+  audio = peek_audio(edit input, 3, count)
+  expect input.read_all() == stream.bytes
+  audio.utf8_lossy()
+}
+
+test "a peek finds the audio between blocks, and leaves the stream unread" {
+  for count in 0..=8 {
+    expect peek("abc\u{1}StreamTitle='A';def\u{0}g", count) == "abcdefg".first_bytes(count)
+  }
+}
+
+test "a peek checks the blocks among its bytes, and no later one" {
+  (cut, garbled) = ("abc\u{1}Stream", "abc\u{1}0123456789abcdefdef")
+  expect peek(cut, 3) == "abc" and peek(garbled, 3) == "abc"
+  expect peek(cut, 4) fails Damage.cut_short(3)
+  expect peek(garbled, 4) fails Damage.not_a_label(3)
+}
