@@ -72,6 +72,11 @@ fn Bound.place(self, position: Position, tag_length: Size) -> Size {
   position.place(tag_length) else fail Refusal.bad_position(self, :too_far)
 }
 
+// True if a position is a time, and so can't be placed until the tag is known.
+pub fn Request.has_time(self) -> Bool {
+  self is :between(:after_tag(_), _) | :between(_, some(:after_tag(_)))
+}
+
 // `list` has the cues in playing order, and only a chapter needs it.
 pub fn Request.span(self, tag_length: Size, list: [Cue] = []) -> Span {
   claim if succeeds { @is_for(result, tag_length, list) }

@@ -52,7 +52,7 @@ pub fn parse(lines: [List<u8>]) -> Greeting {
   }
 }
 
-// Only the report uses this, so a rate that can't be read counts as unknown.
+// Only the report and an excerpt's times need this, so a rate that can't be read counts as unknown.
 pub fn Greeting.rate(self) -> Bitrate? {
   [text] = values(@other_lines, bitrate_header) else return none
   bitrate.parse(text)

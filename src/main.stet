@@ -33,6 +33,8 @@ data Weave {
 data Respace {
   interval: Interval,                          // audio bytes between label blocks
   label_bytes: Capacity = label.max_capacity,  // the largest label that the player can hold
+  from: Text?,                                 // send the audio from this byte position or time
+  to: Text?,                                   // send the audio up to this byte position or time
   out: cli.File?,                              // write here, and not to standard output
 }
 
@@ -41,7 +43,11 @@ data Output {
 }
 
 Command is cli.Cli
-Respace is cli.Cli { out as "-o --out FILE" }
+
+Respace is cli.Cli {
+  from as "--from POSITION", to as "--to POSITION", out as "-o --out FILE"
+}
+
 Output is cli.Cli { out as "-o --out FILE" }
 
 Weave is cli.Cli {
@@ -99,19 +105,22 @@ fn respace(source: Path?, options: Respace) {
   refuse_overwrite(source, out)
   var input = io.reader_or_stdin(source)
   received = stream.read_greeting(edit input)
-  var outcomes = List<Outcome>()
+  request = excerpt.between(options.from, options.to, received.rate())
+  var outcomes = List<Outcome>(), extent: Extent? = none
   io.save_or_print(out, write => {
     write(Greeting { ..received, interval: options.interval }.encode())
-    outcomes = transfer.respace(
+    woven = transfer.respace(
       edit input,
+      request,
       received.interval,
       options.interval,
       options.label_bytes,
       write,
-    ).outcomes
+    )
+    (outcomes, extent) = (woven.outcomes, woven.extent)
   })
 
-  print_report(outcomes, received.rate(), none)
+  print_report(outcomes, received.rate(), extent)
 }
 
 // Unlike `io.print_error`, this fails if the text is lost. A reader such as `head` may stop early.

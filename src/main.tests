@@ -670,3 +670,55 @@ test "weave refuses a chapter that's in doubt or has no audio" with scenarios {
     }
   })
 }
+
+test "respace cuts by the tag and the rate in a stream, and reads nothing later" with scenarios {
+  start = "ICY 200 OK\r\nicy-name: Proofs\r\nicy-br: 8\r\n"
+  input = "{start}icy-metaint: 4\r\n\r\n"
+    + "{small_tag[..4]}\u{0}{small_tag[4..8]}\u{0}{small_tag[8..12]}\u{0}VER!{block("One")}"
+    + "abcd{block("One | Take 1")}efgh\u{0}ijkl\u{0}mnop{block("Two")}qrst\u{0}uvwx\u{2}Stream"
+  stdout =
+    "{start}icy-metaint: 6\r\n\r\n" + "ghijkl{block("One | Take 1")}mnopqr{block("Two")}stuvwx\u{0}"
+  stderr = """
+    excerpt from 22 to 40
+    cue at  label at        late by  result  cue
+        16        28  6 B (0.006 s)  shown   chapter One
+        20        28  6 B (0.006 s)  shown   take Take 1
+        32        34  2 B (0.002 s)  shown   chapter Two
+    3 of 3 cues shown, at most 6 B (0.006 s) late\n
+    """
+  with_tool(() => {
+    expect run_command("respace - --interval 6 --from 0:00.006 --to 0:00.024", input: input)
+      == CommandResult { stdout, stderr }
+  })
+}
+
+test "respace refuses a bad excerpt or earlier damage, and leaves the output alone" with scenarios {
+  plain = "ICY 200 OK\r\nicy-metaint: 8\r\n\r\nabcdefgh\u{0}ijklmnop\u{0}"
+  garbled = woven.replace("Title='A';", "Tile='A';;")
+  with_tool(() => {
+    for (input, options, expected) in [
+      (plain, "--from 0:00.002", refusal(2, "--from: {no_rate}")),
+      (plain, "--from 8 --to 7", refusal(2, "{ends_too_soon}")),
+      (plain, "--from 16", refusal(2, "{starts_too_late} 16")),
+      (
+        garbled,
+        "--from 13",
+        refusal(1, "the block after 4 bytes of audio isn't a UTF-8 StreamTitle label"),
+      ),
+    ] {
+      expect run_command("respace - --interval 4 {options} -o woven", input: input) == expected
+      expect read_file("woven") == woven
+    }
+  })
+}
+
+test "respace waits for nothing past the end, but for the ten bytes that a time needs"
+    with scenarios {
+  start = "ICY 200 OK\r\nicy-br: 8\r\nicy-metaint: 2\r\n\r\n"
+  (end, typed) = each(("2", "ab"), ("0:00.002", "ab\u{0}cd\u{0}ef\u{0}gh\u{0}ij"))
+  with_tool(() => {
+    process = start_command("respace - --interval 2 --to {end} -o new")
+    process.type_text(start + typed)
+    expect process.wait_for_exit(1m) == 0 and read_file("new") == "{start}ab\u{0}"
+  })
+}

@@ -121,6 +121,7 @@ pub fn strip(edit input: io.Reader, interval: Interval, write: fn([u8]) fails io
 // `from` is the interval of the stream that's read, and `to` of the one that's written.
 pub fn respace(
   edit input: io.Reader,
+  request: Request,
   from: Interval,
   to: Interval,
   capacity: Capacity,
@@ -133,27 +134,37 @@ pub fn respace(
     if succeeds and is_reading(old input, contents) {
       received = contents[(old input).position()..]
       list = result.outcomes.map(outcome => outcome.cue)
-      rebuilds(list, notices_in(received, from, from, 0))
-        and result.is_for(
-          Plan { cues: list, interval: to, capacity, span: Span {} },
-          audio_in(received, from, from),
-        )
+      audio = audio_in(received, from, from)
+      request.is_for(result.span, tag.length(audio), [])
+        and rebuilds(list, stream.notices_before(received, from, result.span.end))
+        and result.is_for(Plan { cues: list, interval: to, capacity, span: result.span }, audio)
     }
   }
 
-  var weaver = Weaver(to, capacity), sent: Sent = proof_only([])
-  passed = stream.each_part(edit input, from, none, part => {
+  var tag_length: Size = 0
+  if request.has_time() {
+    tag_length = tag.length(stream.peek_audio(edit input, from, tag.header_size))
+  }
+
+  span = request.span(tag_length)
+
+  var weaver = Weaver(to, capacity, span), position: Size = 0, sent: Sent = proof_only([])
+  passed = stream.each_part(edit input, from, span.end, part => {
     invariant sent == weaver.written
 
     match part {
-      :audio(bytes) => send(weaver.weave(bytes), write, edit sent)
+      :audio(bytes) => {
+        send(weaver.weave(span.part_of(bytes, position)), write, edit sent)
+        position += bytes.size
+      }
       :cue(cue) => weaver.add_cue(cue)
     }
   })
 
-  prove weaver.audio == passed.audio and weaver.schedule.cues == passed.cues
+  prove weaver.audio == span.of(passed.audio) and weaver.schedule.cues == passed.cues
   send(weaver.finish(), write, edit sent)
-  Woven { outcomes: weaver.outcomes(), extent: none, span: proof_only(Span {}), sent }
+  extent = request.extent(span.start, weaver.file_position())
+  Woven { outcomes: weaver.outcomes(), extent, span: proof_only(span), sent }
 }
 
 // Every call of `write` is made here, so that `sent` is a true record of them.
