@@ -245,7 +245,8 @@ test "a damaged stream is read or refused" (position: u8, new_byte: u8?) with sc
 
 type SmallInterval = Int where 1 <= it <= 6
 type SmallPosition = Int where 0 <= it <= 20
-data Recording { sound: List<u8>, marks: List<(SmallPosition, cues.Kind, List<Glyph>)> }
+type Mark = (SmallPosition, cues.Kind, List<Glyph>)
+data Recording { sound: List<u8>, marks: List<Mark> }
 
 // Replaces the files audio, cues and woven.
 fn Recording.weave(self, interval: Int, capacity: Capacity = 4080) {
@@ -518,14 +519,8 @@ test "a time is the byte position that far past the tag, however the audio arriv
     expect read_file_bytes("from_file") == read_file_bytes("expected")
     expect output_of("strip from_file") == sound
 
-    process = start_command("weave - mixed {options} -o from_pipe")
-    for piece in sound.chunks(piece_size) {
-      process.type_bytes(piece)
-      _ = tasks.sleep(10ms)
-    }
-
-    process.close_input()
-    expect process.wait_for_exit(1m) == 0 and process.stderr() == expected.stderr
+    piped = run_slowly("weave - mixed {options} -o from_pipe", sound, piece_size)
+    expect piped.exit_code == 0 and piped.stderr == expected.stderr
     expect read_file_bytes("from_pipe") == read_file_bytes("expected")
   })
 }
@@ -720,5 +715,146 @@ test "respace waits for nothing past the end, but for the ten bytes that a time 
     process = start_command("respace - --interval 2 --to {end} -o new")
     process.type_text(start + typed)
     expect process.wait_for_exit(1m) == 0 and read_file("new") == "{start}ab\u{0}"
+  })
+}
+
+// A drawn excerpt of at least one byte. Its end may be beyond the audio, or left out.
+data Cut { start: SmallPosition, spare: SmallPosition? }
+
+fn Cut.end(self) -> Int? { @spare.map(spare => @start + 1 + spare) }
+
+fn Cut.options(self) -> Text {
+  if @end() is some(end) { "--from {@start} --to {end}" } else { "--from {@start}" }
+}
+
+// What the studio did by hand: cut the audio, shift each cue, and work out what's showing.
+fn Recording.cut_by_hand(self, cut: Cut) -> Recording {
+  var chapter: Mark? = none, note: Mark? = none, inside = List<Mark>()
+  for (at, kind, title) in @marks.sorted_by(((at, kind, _)) => (at, kind is :note)) {
+    if at <= cut.start {
+      if kind is :chapter { (chapter, note) = (none, none) } else { note = none }
+    }
+
+    if at < cut.start {
+      if kind is :chapter { chapter = (0, kind, title) } else { note = (0, kind, title) }
+    } else if at < (cut.end() else Int.max_value()) {
+      inside.push((at - cut.start, kind, title))
+    }
+  }
+
+  Recording {
+    sound: @sound[cut.start..min(cut.end() else @sound.size, @sound.size)],
+    marks: [chapter, note].filter_map(mark => mark) + inside,
+  }
+}
+
+// A report's rows for the cues in an excerpt, with their positions counted from `start`.
+fn rows_from(report: Str, start: Int) -> List<Text> {
+  report.lines().filter_map(line => {
+    words = line.words().list()
+    at = try words[0].to_int()
+    if words[1] == "of" or line.contains("outside excerpt") { return none }
+    label_at = if words[1].to_int() is some(n) { "{n - start}" } else { "-" }
+    "{max(at - start, 0)} {label_at} {words[2..].join(" ")}"
+  })
+}
+
+test "an excerpt has the stream and the results of one that's cut by hand" (
+  marks: List<Mark>,
+  cut: Cut,
+  rest: SmallPosition,
+  interval: SmallInterval,
+  is_small: Bool,
+) with scenarios {
+  recording = Recording { sound: book.bytes[..cut.start + 1 + rest], marks }
+  by_hand = recording.cut_by_hand(cut)
+  command = "weave audio cues --interval {interval} --label-bytes {if is_small { 32 } else { 64 }}"
+  with_tool(() => {
+    by_hand.weave(interval)
+    expected = run_command(command)
+    recording.weave(interval)
+    ended = run_command("{command} {cut.options()}")
+    expect ended.exit_code == 0 and ended.stdout == expected.stdout
+    expect ended.stderr.starts_with(
+      "excerpt from {cut.start} to {cut.start + by_hand.sound.size}\n"
+    )
+    expect rows_from(ended.stderr, cut.start) == rows_from(expected.stderr, 0)
+    expect ended.stderr.lines().size == marks.size + 3
+  })
+}
+
+// Gives a command its input in pieces.
+fn run_slowly(command: Str, input: [u8], piece_size: Int) -> CommandResult {
+  process = start_command(command)
+  for piece in input.chunks(piece_size) {
+    process.type_bytes(piece)
+    _ = tasks.sleep(10ms)
+  }
+
+  process.close_input()
+  exit_code = process.wait_for_exit(1m) else panic("the command didn't finish")
+  CommandResult { exit_code, stderr: process.stderr() }
+}
+
+test "an excerpt of a stream is that of its audio and extracted cues, however they arrive" (
+  marks: List<Mark>,
+  cut: Cut,
+  rest: SmallPosition,
+  first: SmallInterval,
+  second: SmallInterval,
+  piece_size: SmallInterval,
+) with scenarios {
+  recording = Recording { sound: book.bytes[..cut.start + 1 + rest], marks }
+  options = "--interval {second} {cut.options()}"
+  with_tool(() => {
+    recording.weave(first)
+    listed = run_command("extract woven").stdout.lines()
+    write_file("found", listed.join("\n"))
+    expected = output_of("weave audio found {options}")
+
+    // Labels at or after the end are never read, and so have no rows.
+    read = listed.filter(
+      line => cut.end() is not some(end)
+        or (line.cut(' ').0.to_int() else panic("no position")) < end
+    )
+    write_file("found", read.join("\n"))
+    ended = run_slowly("weave - found {options} -o woven_again", recording.sound, piece_size)
+    expect ended.exit_code == 0 and read_file_bytes("woven_again") == expected
+
+    whole = read_file_bytes("woven") else panic("weave wrote no file")
+    expect run_command("respace woven {options} -o from_file") == ended
+    expect run_slowly("respace - {options} -o from_pipe", whole, piece_size * 3) == ended
+    expect read_file_bytes("from_file") == expected and read_file_bytes("from_pipe") == expected
+  })
+}
+
+test "excerpts that meet at a time join up, whatever the audio opens with" (
+  opening: Opening,
+  count: SmallPosition,
+  interval: SmallInterval,
+) with scenarios {
+  (front, origin) = opening.build()
+  sound = concat([front, book])
+  middle = min(origin + count + 1, sound.size)
+  time = "0:00.{(count + 1).zero_pad(3)}"
+  with_tool(() => {
+    write_file("audio", sound)
+    _ = output_of("weave audio cues --bitrate 8 --interval {interval}", "woven")
+    for command in ["weave audio cues --bitrate 8", "respace woven"] {
+      _ = output_of("{command} --interval 5 --to {time}", "first")
+      expect output_of("strip first") == sound[..middle]
+
+      ended = run_command("{command} --interval 5 --from {time} -o second")
+      expect ended.exit_code == if middle < sound.size { 0 } else { 2 }
+      if middle < sound.size { expect output_of("strip second") == sound[middle..] }
+    }
+  })
+}
+
+test "whatever fails, an excerpt's output is the old one or the new one" with scenarios {
+  command = each("weave audio cues", "respace woven")
+  with_tool(() => {
+    write_file("earlier", "an earlier result")
+    check_all_or_nothing("{command} --interval 5 --from 2 --to 13 -o earlier")
   })
 }
