@@ -31,12 +31,14 @@ pub Refusal is Shown {
       :ends_too_soon => "the excerpt has no audio, since its end isn't after its start"
       :starts_too_late(start) =>
         "the excerpt has no audio, since the audio doesn't go past its start at {start}"
-      :no_chapter(title) => "no chapter cue has the title \"{system.unquoted_line(title)}\""
-      :several_chapters(title) =>
-        "several chapter cues have the title \"{system.unquoted_line(title)}\""
+      :no_chapter(title) => "no chapter cue has the title {quoted(title)}"
+      :several_chapters(title) => "several chapter cues have the title {quoted(title)}"
     }
   }
 }
+
+// A log line would leave one word bare, and would escape a title's own quotes and backslashes.
+fn quoted(title: Str) -> LogLine { system.unquoted_line("\"{title}\"") }
 
 // Reads --from and --to.
 pub fn between(from: Str?, to: Str?, rate: Bitrate?) -> Request {

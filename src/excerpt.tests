@@ -57,3 +57,8 @@ test "a title has to be exactly one chapter's" {
   expect span_of_chapter(each("one", "On", "One ", "Two", ""), list) fails :no_chapter(_)
   expect span_of_chapter("Again", list) fails :several_chapters(_)
 }
+
+test "a refusal quotes a title as it was written" {
+  title = `The "Mad" Tea\Party`
+  expect "{Refusal.no_chapter(title)}" == `no chapter cue has the title "The "Mad" Tea\Party"`
+}
