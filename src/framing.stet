@@ -99,6 +99,7 @@ pub spec fn is_block(bytes: [u8]) -> Bool {
 
 // The audio that a player hears in `stream`, if the first block comes after `room` bytes.
 pub spec fn audio_in(stream: [u8], interval: Int, room: Int) -> [u8] {
+  claim result.size <= stream.size
   decreases stream.size
 
   first = stream.first() else return []

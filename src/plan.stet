@@ -142,6 +142,19 @@ pub proof fn title_is_its_own(list: [Cue], i: Int, block: Int) {
   if i < earlier.size { title_is_its_own(earlier, i, block) }
 }
 
+// After each of an excerpt's blocks, the player shows what it would at that point of the whole
+// book, leaving aside the cues at or after the excerpt's end.
+pub proof fn excerpt_shows_what_book_does(plan: Plan, block: Int) {
+  spec before_end = plan.cues.filter(cue => not plan.span.is_over_at(cue.at))
+  spec book = Plan { ..plan, cues: before_end, span: Span {} }
+
+  require block > 0
+
+  claim plan.label_at(block) == book.label_at(plan.span.start + block)
+
+  cutoff_leaves_out(plan.cues, plan.span, plan.span.start + block)
+}
+
 // At every block, the player shows the chapter that it would if there were no takes at all.
 pub proof fn takes_never_affect_chapter(plan: Plan, block: Int) {
   spec without_takes = Plan { ..plan, cues: plan.cues.filter(cue => cue.kind is :chapter) }

@@ -57,25 +57,65 @@ pub fn peek_audio(edit input: io.Reader, interval: Interval, count: Size) -> Lis
   }
 
   var splitter = Splitter(interval), audio = List<u8>(), seen = 0
+  spec var taken: [u8] = []
   while audio.size < count and input.fill(seen + 1) > seen {
+    invariant input.name == (old input).name and input.end == (old input).end
+    invariant input.position() == start and splitter.interval == interval
+    invariant seen == taken.size and audio.size <= count
+    invariant framing.carries(taken, audio, interval, interval, splitter.room)
+    invariant every contents: List<u8> {
+      if is_reading(old input, contents) { taken.is_prefix_of(contents[start..]) }
+    }
+
+    spec room = splitter.room
     piece = splitter.next(input.buffered()[seen..], count - audio.size) else {
       wanted = input.buffered().size + 1
       if input.fill(wanted) >= wanted { continue }
+      proof cut_block_is_damage(audio, taken, interval, input.buffered()[seen..], count)
+      prove every contents: List<u8> {
+        if is_reading(old input, contents) { contents[start..] == taken + input.buffered()[seen..] }
+      }
+
       fail Damage.cut_short(audio.size)
     }
 
     bytes = input.buffered()[seen..seen + piece.size]
+    proof framing.parts_join(taken, bytes, interval, interval)
+    prove every contents: List<u8> {
+      if is_reading(old input, contents) { (taken + bytes).is_prefix_of(contents[start..]) }
+    }
+
     match piece.content {
-      :audio => audio.extend(bytes)
+      :audio => {
+        proof framing.audio_is_heard(bytes, [], interval, room)
+        audio.extend(bytes)
+      }
       :block => {
         text = framing.block_text(bytes)
         if not text.is_empty() and label.decode(text) is none {
+          prove every contents: List<u8> {
+            if is_reading(old input, contents) { is_damaged(contents[start..], interval, count) }
+          } by {
+            bad_block_is_damage(audio, taken, interval, bytes, contents[start..], count)
+          }
+
           fail Damage.not_a_label(audio.size)
         }
       }
     }
 
+    spec taken = taken + bytes
     seen += piece.size
+  }
+
+  prove every contents: List<u8> {
+    if is_reading(old input, contents) {
+      whole = audio_in(contents[start..], interval, interval)
+      audio == whole[..min(count, whole.size)]
+    }
+  } by {
+    framing.parts_join(taken, contents[start + seen..], interval, interval)
+    prove contents[start..] == taken + contents[start + seen..]
   }
 
   audio
@@ -132,7 +172,7 @@ pub fn each_part<E>(
     piece = splitter.next(input.buffered(), end.map(at => at - position)) else {
       wanted = input.buffered().size + 1
       if input.fill(wanted) >= wanted { continue }
-      proof cut_block_is_damage(passed, taken, interval, showing, input.buffered(), end)
+      proof cut_block_is_damage(passed.audio, taken, interval, input.buffered(), end)
       prove every contents: List<u8> {
         if is_reading(old input, contents) { contents[start..] == taken + input.buffered() }
       }
@@ -155,7 +195,7 @@ pub fn each_part<E>(
             prove every contents: List<u8> {
               if is_reading(old input, contents) { is_damaged(contents[start..], interval, end) }
             } by {
-              bad_block_is_damage(passed, taken, interval, showing, bytes, contents[start..], end)
+              bad_block_is_damage(passed.audio, taken, interval, bytes, contents[start..], end)
             }
 
             fail Damage.not_a_label(position)

@@ -7,7 +7,7 @@ import ./framing { Interval, audio_in, notices_in }
 import ./label { Capacity }
 import ./plan { Plan }
 import ./schedule { Outcome }
-import ./span { Span }
+import ./span { Cutter, Span }
 import ./stream { is_reading, rebuilds }
 import ./tag
 import ./weaver { Weaver }
@@ -52,19 +52,16 @@ pub fn weave(
     weaver.add_cue(cue)
   }
 
-  var position: Size = 0
-  while not span.is_over_at(position) and input.fill(1) > 0 {
+  var cutter = Cutter(span)
+  while not span.is_over_at(cutter.position) and input.fill(1) > 0 {
     invariant weaver.plan() == wanted and sent == weaver.written
-    invariant input.position() == start + position
+    invariant cutter.span == span and weaver.audio == cutter.kept
+    invariant input.position() == start + cutter.position
     invariant every contents: List<u8> {
-      if is_reading(old input, contents) {
-        start + position <= contents.size
-          and weaver.audio == span.of(contents[start..start + position])
-      }
+      if is_reading(old input, contents) { cutter.audio.is_prefix_of(contents[start..]) }
     }
 
-    send(weaver.weave(span.part_of(input.buffered(), position)), write, edit sent)
-    position += input.buffered().size
+    send(weaver.weave(cutter.cut(input.buffered())), write, edit sent)
     input.skip(input.buffered().size)
   }
 
@@ -148,20 +145,17 @@ pub fn respace(
 
   span = request.span(tag_length)
 
-  var weaver = Weaver(to, capacity, span), position: Size = 0, sent: Sent = proof_only([])
+  var weaver = Weaver(to, capacity, span), cutter = Cutter(span), sent: Sent = proof_only([])
   passed = stream.each_part(edit input, from, span.end, part => {
-    invariant sent == weaver.written
+    invariant sent == weaver.written and weaver.audio == cutter.kept
 
     match part {
-      :audio(bytes) => {
-        send(weaver.weave(span.part_of(bytes, position)), write, edit sent)
-        position += bytes.size
-      }
+      :audio(bytes) => send(weaver.weave(cutter.cut(bytes)), write, edit sent)
       :cue(cue) => weaver.add_cue(cue)
     }
   })
 
-  prove weaver.audio == span.of(passed.audio) and weaver.schedule.cues == passed.cues
+  prove cutter.audio == passed.audio and weaver.schedule.cues == passed.cues
   send(weaver.finish(), write, edit sent)
   extent = request.extent(span.start, weaver.file_position())
   Woven { outcomes: weaver.outcomes(), extent, span: proof_only(span), sent }

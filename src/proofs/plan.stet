@@ -43,3 +43,11 @@ proof fn chapter_ignores_takes(list: [Cue], block: Int) {
 
   if list.last() is some(last) { chapter_ignores_takes(list[..list.size - 1], block) }
 }
+
+proof fn cutoff_leaves_out(list: [Cue], span: Span, position: Int) {
+  claim list.filter(cue => cue.at <= span.cutoff(position))
+    == list.filter(cue => not span.is_over_at(cue.at)).filter(cue => cue.at <= position)
+  decreases list.size
+
+  if list.size > 0 { cutoff_leaves_out(list[..list.size - 1], span, position) }
+}

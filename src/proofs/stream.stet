@@ -1,4 +1,4 @@
-// The invariant of each_part's loop, and a lemma for each way through that loop.
+// The invariant of each_part's loop, and a lemma for each way through it or peek_audio's.
 part of stream
 
 // `passed` is all of the bytes that have been `taken`, which end `room` bytes before a block.
@@ -88,18 +88,34 @@ proof fn all_is_read(
   require taken == whole or not is_before(passed.audio.size, end)
 
   claim is_all_of(passed, whole, interval, end)
+
+  rest = whole[taken.size..]
+  framing.parts_join(taken, rest, interval, interval)
+  framing.notices_join(taken, rest, interval, interval, 0)
+  read = notices_in(taken, interval, interval, 0)
+  unread = notices_in(rest, interval, room, passed.audio.size)
+  notices_come_later(rest, interval, room, passed.audio.size)
+  prove read.filter(notice => is_before(notice.at, end)) == read
+  prove unread.filter(notice => is_before(notice.at, end)) == []
+  prove notices_before(whole, interval, end) == read
 }
 
-proof fn cut_block_is_damage(
-  passed: Passed,
-  taken: [u8],
-  interval: Int,
-  showing: Label,
-  rest: [u8],
-  end: Size?,
-) {
-  require is_before(passed.audio.size, end)
-  require has_read(passed, taken, interval, 0, showing), 1 <= rest.size <= 16 * Int(rest[0])
+proof fn notices_come_later(stream: [u8], interval: Int, room: Int, position: Int) {
+  claim every notice in notices_in(stream, interval, room, position) { notice.at >= position }
+  decreases stream.size
+
+  if stream.first() is some(first) {
+    if room > 0 {
+      notices_come_later(stream[1..], interval, room - 1, position + 1)
+    } else if stream.size > 16 * Int(first) {
+      notices_come_later(stream[1 + 16 * Int(first)..], interval, interval, position)
+    }
+  }
+}
+
+proof fn cut_block_is_damage(audio: [u8], taken: [u8], interval: Int, rest: [u8], end: Size?) {
+  require framing.carries(taken, audio, interval, interval, 0), is_before(audio.size, end)
+  require 1 <= rest.size <= 16 * Int(rest[0])
 
   claim is_damaged(taken + rest, interval, end)
 
@@ -107,19 +123,18 @@ proof fn cut_block_is_damage(
 }
 
 proof fn bad_block_is_damage(
-  passed: Passed,
+  audio: [u8],
   taken: [u8],
   interval: Int,
-  showing: Label,
   block: [u8],
   whole: [u8],
   end: Size?,
 ) {
   spec text = framing.unpadded(block[1..])
 
-  require framing.is_block(block), has_read(passed, taken, interval, 0, showing)
+  require framing.is_block(block), framing.carries(taken, audio, interval, interval, 0)
   require (taken + block).is_prefix_of(whole), not text.is_empty(), reads_as(text, none)
-  require is_before(passed.audio.size, end)
+  require is_before(audio.size, end)
 
   claim is_damaged(whole, interval, end)
 
