@@ -89,8 +89,6 @@ pub fn Schedule.label_at(edit self, position: Size) -> Label? {
   prove every i in start..end {
     is_replaced(@cues, i, @span.cutoff(position))
       == is_replaced(@cues[start..end], i - start, position)
-  } by {
-    replaced_among_due(@cues, start, end, i, @span.cutoff(position))
   }
 
   @fates.append(fates_of(@cues[start..end], fitted, is_news, position))
@@ -207,11 +205,4 @@ pub spec fn is_fate_in_block(
     :no_room => is_left_out
     :too_close | :after_last_block | :outside_excerpt => false
   }
-}
-
-proof fn replaced_among_due(list: [Cue], start: Int, end: Int, i: Int, block: Int) {
-  require 0 <= start <= i < end <= list.size
-  require every j in end..list.size { list[j].at > block }
-
-  claim is_replaced(list, i, block) == is_replaced(list[start..end], i - start, block)
 }

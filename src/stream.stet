@@ -59,7 +59,6 @@ pub fn peek_audio(edit input: io.Reader, interval: Interval, count: Size) -> Lis
   var splitter = Splitter(interval), audio = List<u8>(), seen = 0
   spec var taken: [u8] = []
   while audio.size < count and input.fill(seen + 1) > seen {
-    invariant input.name == (old input).name and input.end == (old input).end
     invariant input.position() == start and splitter.interval == interval
     invariant seen == taken.size and audio.size <= count
     invariant framing.carries(taken, audio, interval, interval, splitter.room)
@@ -72,10 +71,6 @@ pub fn peek_audio(edit input: io.Reader, interval: Interval, count: Size) -> Lis
       wanted = input.buffered().size + 1
       if input.fill(wanted) >= wanted { continue }
       proof cut_block_is_damage(audio, taken, interval, input.buffered()[seen..], count)
-      prove every contents: List<u8> {
-        if is_reading(old input, contents) { contents[start..] == taken + input.buffered()[seen..] }
-      }
-
       fail Damage.cut_short(audio.size)
     }
 
@@ -115,7 +110,6 @@ pub fn peek_audio(edit input: io.Reader, interval: Interval, count: Size) -> Lis
     }
   } by {
     framing.parts_join(taken, contents[start + seen..], interval, interval)
-    prove contents[start..] == taken + contents[start + seen..]
   }
 
   audio

@@ -92,12 +92,7 @@ proof fn all_is_read(
   rest = whole[taken.size..]
   framing.parts_join(taken, rest, interval, interval)
   framing.notices_join(taken, rest, interval, interval, 0)
-  read = notices_in(taken, interval, interval, 0)
-  unread = notices_in(rest, interval, room, passed.audio.size)
   notices_come_later(rest, interval, room, passed.audio.size)
-  prove read.filter(notice => is_before(notice.at, end)) == read
-  prove unread.filter(notice => is_before(notice.at, end)) == []
-  prove notices_before(whole, interval, end) == read
 }
 
 proof fn notices_come_later(stream: [u8], interval: Int, room: Int, position: Int) {
