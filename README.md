@@ -1,6 +1,6 @@
 # titleweave
 
-Weaves chapter and take labels into an audio stream, extracts them again, and re-spaces them for another listener. It never decodes or changes the audio.
+Weaves chapter and take labels into an audio stream, extracts them again, and re-spaces them for another listener. It can send a whole book, one chapter or any excerpt. It never decodes or changes the audio.
 
 Build it with `stet build`, and copy tmp/main to a folder on your PATH as `titleweave`. Then try:
 
@@ -24,7 +24,7 @@ Audio and streams are handled as they arrive, and may be `-` for standard input.
 
 If the audio begins with an ID3v2 tag, as an MP3 with cover art does, times count from the end of that tag. Byte positions, the interval and the report's positions count from the file's first byte, and the tag is woven like any other audio. Only that one tag is skipped. A second tag, or any other kind of header, counts as playing time, and so makes timed labels early.
 
-The exit code is 1 for a bad cue list or stream, and 2 for a bad option or a file that can't be read or written. A cue that can't be shown isn't an error.
+The exit code is 1 for a bad cue list or stream, and 2 for a bad option, an excerpt that's refused, or a file that can't be read or written. A cue that can't be shown isn't an error.
 
 ## The report
 
@@ -47,8 +47,35 @@ cue at  label at           late by  result     cue
 | without room | It's a take, and the chapter fills the label. |
 | unchanged | The player already shows that label, perhaps because two titles shorten alike. |
 | after last block | The audio ends before the next block. |
+| outside excerpt | It's neither inside the excerpt nor carried into it. |
 
 A stream only records where its labels appear. So `extract` lists those positions, and `respace` counts lateness from them. For the least delay, weave again from the original cue list.
+
+## Excerpts
+
+```sh
+titleweave weave book.mp3 book.cues --bitrate 128 --from 0:02.5 --to 0:05 -o part.icy
+titleweave weave book.mp3 book.cues --bitrate 128 --chapter "Alice's Evidence" -o chapter.icy
+titleweave respace proof.icy --interval 16000 --from 0:06 -o rest.icy
+```
+
+An excerpt is the audio from `--from` up to, but not including, `--to`. Either may be left out, and the end may be beyond the audio. Each is a byte position or a time, as in a cue list. `respace` takes the rate for a time from the greeting's `icy-br`. `--chapter` is only for `weave`, and goes from the chapter cue with exactly that title to the next one, or to the audio's end. Both commands finish when they reach the end, so you can cut a recording that's still being piped in.
+
+**The cut is by bytes,** so it may split an MP3 frame or leave a WAV's header behind.
+
+The result is an ordinary stream. The chapter and take in force at the start are carried in, as if they were cued there, and cues at or after the end are left out. The report's positions still count from the whole file's first byte, but a carried cue's lateness counts from the excerpt's start. `respace` has no rows for labels at or after the end. This is the first command's report:
+
+```text
+excerpt from 40000 to 80000
+cue at  label at           late by  result           cue
+     0     48192  8192 B (0.512 s)  shown            chapter Down the Rabbit-Hole
+ 33600         -                 -  outside excerpt  take Take 1
+ 36800     48192  8192 B (0.512 s)  shown            take Take 2; 'slower'
+ 96000         -                 -  outside excerpt  chapter Alice's Evidence
+2 of 4 cues shown, 2 outside excerpt, at most 8192 B (0.512 s) late
+```
+
+An excerpt is refused if it has no audio, if a position can't be read or is too large, or if a time has no known rate. So is a title that no chapter cue has or that several have, and `--chapter` together with `--from` or `--to`.
 
 ## The stream
 
@@ -64,14 +91,15 @@ Beware of what follows from this format:
 The proofs are about calls that return. They begin after the greeting and after the cue list has been read, and suppose that the input doesn't change while it's read. They end at the bytes that a command hands to its output. src/plan.stet says what the stream and the results have to be, and src/transfer.stet has each command's claims.
 
 **Proved of the commands,** however the input's bytes arrive:
-- `weave` writes your audio unchanged, with a block after each whole interval. The block has the latest chapter and take up to its position, fitted to the player, and is empty exactly when that label hasn't changed. A cue leaves no trace in the stream before its position.
+- `weave` writes your audio unchanged, or exactly the excerpt's bytes of it, with a block after each whole interval. The block has the latest chapter and take up to its position in the whole book, leaving aside cues at or after an excerpt's end. It's fitted to the player, and is empty exactly when that label hasn't changed. A cue leaves no trace in the stream before its position.
 - `weave` places the cues by the tag's length as it's measured on the whole input, even if the tag's header arrives in pieces.
+- An excerpt starts and ends at the positions that were read, with the tag's length added to a time, or at the chapter cue with that title and the next one. Adjoining excerpts join up. The two positions that are handed to the report are those of the bytes sent, and there's at least one such byte.
 - A take never hides, delays or shortens a chapter title: each block leaves the player with the chapter that it would have without any takes.
 - `strip` writes exactly the stream's audio, and the audio in a woven stream is exactly what was woven.
 - The cues that `extract` writes rebuild every label that it read, each at its block's position.
-- `respace` writes what `weave` would for the stream's audio and cues that rebuild its labels.
-- Every cue gets one result, which agrees with the stream. It's shown or shortened exactly when no later cue replaces it and the first block at or after it carries its title. Otherwise it gets the reason from the table above.
-- After its greeting, a stream is refused as damaged only if it ends inside a block or has one that doesn't read as a label, and no such stream is accepted.
+- `respace` writes what `weave` would for the stream's audio and cues that rebuild its labels, up to any excerpt's end. It measures the tag on that audio, even if there are blocks inside the tag's header.
+- Every cue gets one result, which agrees with the stream. It's outside the excerpt exactly when it's at or after the end that was asked for, or is before the start and is replaced by then. Any other is shown or shortened exactly when no later cue replaces it and the first block at or after it carries its title. Otherwise it gets the reason from the table above.
+- After its greeting, a stream is refused as damaged only if it ends inside a block or has one that doesn't read as a label, and no such stream is accepted. For an excerpt, only the blocks before its end count, and those among the first ten bytes of audio if a position is a time.
 
 **Proved of labels and cues:**
 - A fitted label fits `--label-bytes`. One that already fits is left whole, and so is a chapter that fits by itself. A take is dropped only if the chapter is cut, or if not even its first character fits with an ellipsis.
@@ -82,13 +110,15 @@ The proofs are about calls that return. They begin after the greeting and after 
 
 **Checked by the compiler:** no command writes a file except by the one library call that saves all of it or nothing.
 
-**Checked on every call:** that cues reach the weaver in order and in time for their blocks. If not, the program would panic.
+**Checked on every call:** that cues reach the weaver in order and in time for their blocks, and that the title for `--chapter` is still there once the cues are placed. If not, the program would panic.
 
 **Only tested:**
 - Reading cue lists and times, which includes reading back what `extract` wrote, and that the later line wins a tie.
 - Which audio begins with a tag, and how long that tag is.
 - Reading and writing greetings, and that each command gets the right options, files and interval.
-- The report's text: its rows, its lateness and its summary.
+- Reading `--from` and `--to`, and which excerpts are refused.
+- That a command waits for nothing past an excerpt's end. That its memory doesn't grow with the audio it skips was only measured by hand.
+- The report's text: its first line for an excerpt, its rows, its lateness and its summary.
 - That `send` in src/transfer.stet, which keeps the proofs' record of the output, really writes it.
 - That a crash, a failing disk or a damaged stream leaves any command's `--out` file either as it was or complete.
 - That no command writes its result to a file that it reads, and that a lost report is an error.

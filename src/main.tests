@@ -57,10 +57,21 @@ test "weave takes times, and reports lateness in seconds, as the README shows" w
      96000     98304  2304 B (0.144 s)  shown      chapter Alice's Evidence
     3 of 4 cues shown, 1 too close, at most 8192 B (0.512 s) late\n
     """
+  excerpt_report = """
+    excerpt from 40000 to 80000
+    cue at  label at           late by  result           cue
+         0     48192  8192 B (0.512 s)  shown            chapter Down the Rabbit-Hole
+     33600         -                 -  outside excerpt  take Take 1
+     36800     48192  8192 B (0.512 s)  shown            take Take 2; 'slower'
+     96000         -                 -  outside excerpt  chapter Alice's Evidence
+    2 of 4 cues shown, 2 outside excerpt, at most 8192 B (0.512 s) late\n
+    """
   with_tool(() => {
     write_file("audio", "a".repeat(160_000))
     write_file("cues", list)
     expect run_command("weave audio cues --bitrate 128 -o new") == CommandResult { stderr }
+    expect run_command("weave audio cues --bitrate 128 --from 0:02.5 --to 0:05 -o new")
+      == CommandResult { stderr: excerpt_report }
   })
 }
 
