@@ -1,7 +1,7 @@
 # Notes
 
 ## Open questions
-- Where an excerpt has no `--to`, or one beyond the audio, is a cue at or past the audio's end outside it? I took it that only an end that was asked for leaves cues out. So such a cue fares as in the whole stream: it's in the last block if that's at its very position, and otherwise "after last block". The same goes for the last chapter.
+- What should a title become if not even `…`, the space and its whole number fit? That takes 14 digits in a chapter at `--label-bytes 32`, but it's common for a take beside a long chapter. I took it that it's shortened like a title with no number, so `Pickup 123` in six bytes is `Pic…`. That cut may fall among the digits, as in `Take 1…` for `Take 123456`. But if the number already follows a `…`, none of its digits are shown, since `… 1…` would break rule 12.
 
 ## Rules that must always hold
 1. Removing the labels gives me my file back, byte for byte and tag and all, however often it was re-spaced. From an excerpt it gives exactly the bytes that I asked for, so adjoining excerpts join up into my file.
@@ -14,6 +14,8 @@
 8. A timed label never comes before its time, counted from the end of the leading tag.
 9. The same audio gives the same stream and report from a file as from a pipe, however few bytes arrive at once.
 10. After each of an excerpt's blocks, my player shows the chapter and take in force at that point of the whole book, leaving aside cues at or after the excerpt's end.
+11. A label that fits is sent whole.
+12. The number that's shown after a `…` is the title's own, with every digit.
 
 ## Other rules
 - Cues may be listed in any order, and play in the order of their final positions, with the tag's length added to each time. At one position, chapters come before takes, and otherwise the later line wins.
@@ -26,6 +28,8 @@
 - A title loses the spaces and tabs at its ends. It may hold a tab, but no other control character. An empty title clears the chapter or the take.
 - Crowded cues don't queue. Of two chapters between the same two blocks, the later is shown and the earlier is too close.
 - A chapter clears the take, and shares its label with a take that follows it.
+- A title ends in a number if it ends with an ordinary space and then one or more of the digits 0 to 9. If it doesn't fit, it becomes as many of its first characters as fit, which may be none, then `…`, that space and the whole number. That goes for chapters and takes, and for a title that was shortened earlier.
+- Only the number at a title's end is kept. Digits anywhere else are cut like any other characters, even after a `…` that I wrote.
 - The format is ICY, with the escapes in README.md. `respace` adds them to other programs' titles too. A `;` that begins a chapter isn't escaped, though it follows the label's opening quote.
 - A stream keeps only where its labels appear, and not its cues' own positions.
 - The first block comes after a whole interval, so a cue at 0 is one interval late. Audio that ends on a whole interval is followed by a block. Audio is never padded to make one.
@@ -39,6 +43,7 @@
 - The report shows a title's tabs and text-direction overrides as `�`. The stream keeps them.
 - A report that can't be written gives exit code 2, though the result is complete by then.
 - A chapter or take that a cue at an excerpt's very start replaces isn't carried, so it's "outside excerpt" and not "too close". A take with no chapter before it is carried by itself.
+- Only an end that I asked for leaves cues out. With no `--to`, or one beyond the audio, a cue at or past the audio's end fares as in the whole stream: it's in the last block if that's at its very position, and otherwise "after last block". The same goes for the last chapter.
 - `--from 0` is an excerpt too, so its report has the first line, and it's refused if the audio is empty. `--from 0:00` leaves out the leading tag, and `--to 0:00` is the tag alone.
 - `--chapter` is refused if the next chapter cue is at the same position, since the excerpt has no audio.
 - An excerpt's positions and title are checked before any output. A refusal that depends on the audio or its tag comes after the greeting, which still goes at once.
