@@ -134,8 +134,8 @@ pub fn Label.fitted(self, capacity: Capacity) -> Label {
   if is_lost { Label { chapter } } else { Label { chapter, note } }
 }
 
-// Cuts between the characters that a reader sees, so an accent stays with its letter. If none of
-// them fits, the result is just the ellipsis.
+// Cuts between the characters that a reader sees, so an accent stays with its letter. The title's
+// number follows the ellipsis if there's room for both. The ellipsis is there even if nothing fits.
 fn shorten(title: Str, room: Size) -> Text {
   claim is_start_of(result, title)
   claim result.bytes
@@ -143,9 +143,17 @@ fn shorten(title: Str, room: Size) -> Text {
   claim escaped_size(result) <= room or (room < 3 and result == "…")
 
   if escaping.fitting_size(title, room) == title.size { return title }
-  end = unicode.grapheme_start(title, escaping.fitting_size(title, max(room - ellipsis.size, 0)))
-  proof escaping.longest_start_is_longest(title, max(room - 3, 0), end)
-  title[..end] + ellipsis
+  (_, number) = split_number(title)
+  ending = ellipsis + if ellipsis.size + number.size <= room { number } else { "" }
+  end = unicode.grapheme_start(title, escaping.fitting_size(title, max(room - ending.size, 0)))
+  proof escaping.longest_start_is_longest(title, max(room - ending.size, 0), end)
+  title[..end] + ending
+}
+
+// Splits "Part 12" into "Part" and " 12". The second is empty if the title doesn't end in a number.
+fn split_number(title: Str) -> (Str, Str) {
+  at = title.bytes.find_last_where(byte => not byte.is_digit()) else return (title, "")
+  if title[at] == ' ' and at + 1 < title.size { (title[..at], title[at..]) } else { (title, "") }
 }
 
 // What a run of cues makes of this label. A chapter clears the take, and a take keeps the chapter.

@@ -77,7 +77,30 @@ test "the note is shortened, and then left out, before the chapter loses anythin
   expect small("Chapter 12345", "7") == ("Chapter 12345", "7")
   expect small("Chapter 12345", each("78", "…")) == ("Chapter 12345", "")
   expect small("Chapter 123456789", "7") == ("Chapter 123456789", "")
-  expect small("Chapter 1234567890", "7") == ("Chapter 123456…", "")
+  expect small("Chapter 1234567890", "7") == ("Cha… 1234567890", "")
+}
+
+test "a number stays, and the words before it give way" {
+  expect small("The Pool, Part 12", "").0 == "The Pool, Part 12"
+  expect small("The Pool, Part 123", "").0 == "The Pool, … 123"
+  expect small("The Mock Turtle 12 34", "").0 == "The Mock Tu… 34"
+  expect small("The Mock Turtle  007", "").0 == "The Mock T… 007"
+  expect small("Chapter 1234567890123", "").0 == "… 1234567890123"
+  expect small(Glyph.family.text + " 1", "").0 == "… 1"
+  expect small("Prologue", "Pickup 3") == ("Prologue", "P… 3")
+  expect small("Prologue", "Pickup 12") == ("Prologue", "… 12")
+}
+
+test "only a space and then digits make a number" {
+  ending = each(" 2b", "-2", " II", "\t2", "\u{a0}2", " ２", " 2.5", " -2", " 2\u{20e3}", "2", " ")
+  expect small("The Copper Beeches{ending}", "").0 == "The Copper Bee…"
+  expect small("123456789012345678", "").0 == "12345678901234…"
+}
+
+test "a title is cut like any other if its whole number has no room" {
+  expect small("Chapter 12345678901234", "").0 == "Chapter 123456…"
+  expect small("Prologue", "Pickup 123") == ("Prologue", "Pic…")
+  expect small("Chapter 12345", "Pickup 1") == ("Chapter 12345", "")
 }
 
 test "a cut splits no character and no escape" {
@@ -87,19 +110,46 @@ test "a cut splits no character and no escape" {
   expect small(Glyph.family.text, "7") == ("…", "")
 }
 
-// Every way to show these characters, longest first.
+// Every way to show these characters, best first. Any that keeps the number beats all that don't.
 fn versions(title: Str) -> List<Text> {
+  (words, last_word) = title.cut_last(' ')
   var all: List<Text> = [title]
-  for count in reverse 0..unicode.grapheme_count(title) {
-    all.push(unicode.first_graphemes(title, count) + "…")
+  if last_word is some(digits) and not digits.is_empty() and digits.bytes.all(b => b is '0'..='9') {
+    all += starts_of(words).map(start => "{start}… {digits}")
   }
 
-  all
+  all + starts_of(title).map(start => "{start}…")
 }
 
-test "a fitted label is the longest that fits" (first: List<Glyph>, second: List<Glyph>) {
+// Its starts that lack at least one character, longest first.
+fn starts_of(title: Str) -> List<Text> {
+  var starts = List<Text>()
+  for count in reverse 0..unicode.grapheme_count(title) {
+    starts.push(unicode.first_graphemes(title, count))
+  }
+
+  starts
+}
+
+type DigitCount = Int where 0 <= it <= 20
+
+// With no digits, it ends in a number only by chance.
+fn numbered(glyphs: [Glyph], digit_count: DigitCount) -> Text {
+  "{title_of(glyphs)} {"01234567899876543210"[..digit_count]}".trim()
+}
+
+test "a fitted label is the longest that fits" (
+  first: List<Glyph>,
+  second: List<Glyph>,
+  first_digits: DigitCount,
+  second_digits: DigitCount,
+) {
   capacity: Capacity = each(32, 48, 64)
-  whole = Label { chapter: title_of(first), note: title_of(second) }
+  whole = Label {
+    chapter: numbered(first, each(0, first_digits)),
+    note: numbered(second, each(0, second_digits)),
+  }
+
   chapter =
     versions(whole.chapter).filter(chapter => Label { chapter }.encode().size <= capacity)[0]
   notes = versions(whole.note).filter(note => {

@@ -869,3 +869,128 @@ test "whatever fails, an excerpt's output is the old one or the new one" with sc
     check_all_or_nothing("{command} --interval 5 --from 2 --to 13 -o earlier")
   })
 }
+
+// Weaves the book with these cues. At least one of them has to be reported as shortened.
+fn shortened_stream(list: Str, options: Str) -> Text {
+  write_file("cues", list)
+  ended = run_command("weave book cues {options}")
+  expect ended.exit_code == 0 and ended.stderr.contains("shortened")
+  ended.stdout
+}
+
+// A block of three units, for a title that fills it.
+fn full_block(title: Str) -> Text { "\u{3}StreamTitle='{title}';" }
+
+test "long chapter titles keep their numbers, as the README shows" with scenarios {
+  list = """
+    0 chapter The Adventure of the Speckled Band, Part 1
+    20 chapter The Adventure of the Speckled Band, Part 2
+    40 chapter The Adventure of the Speckled Band, Part 10
+    """
+  stdout = "ICY 200 OK\r\nicy-metaint: 16\r\n\r\n"
+    + "abcdefghijklmnop{full_block("The Adventure of the Speckle… 1")}"
+    + "qrstuvwxyz012345{full_block("The Adventure of the Speckle… 2")}"
+    + "6789ABCDEFGHIJKL{full_block("The Adventure of the Speckl… 10")}"
+  stderr = """
+    cue at  label at  late by  result     cue
+         0        16     16 B  shortened  chapter The Adventure of the Speckled Band, Part 1
+        20        32     12 B  shortened  chapter The Adventure of the Speckled Band, Part 2
+        40        48      8 B  shortened  chapter The Adventure of the Speckled Band, Part 10
+    3 of 3 cues shown, at most 16 B late\n
+    """
+  extracted = """
+    16 chapter The Adventure of the Speckle… 1
+    32 chapter The Adventure of the Speckle… 2
+    48 chapter The Adventure of the Speckl… 10\n
+    """
+  with_book(() => {
+    write_file("cues", list)
+    expect run_command("weave book cues --interval 16 --label-bytes 48")
+      == CommandResult { stdout, stderr }
+    expect run_command("extract -", input: stdout) == CommandResult { stdout: extracted }
+  })
+}
+
+test "long takes keep their numbers" with scenarios {
+  list = """
+    0 chapter One
+    2 take Pickup after the cough, take 12
+    20 take Pickup after the cough, take 007
+    40 take Take 3
+    """
+  with_book(() => {
+    expect shortened_stream(list, "--interval 16 --label-bytes 48")
+      == "ICY 200 OK\r\nicy-metaint: 16\r\n\r\n"
+        + "abcdefghijklmnop{full_block("One | Pickup after the coug… 12")}"
+        + "qrstuvwxyz012345{full_block("One | Pickup after the cou… 007")}"
+        + "6789ABCDEFGHIJKL{block("One | Take 3")}"
+  })
+}
+
+test "titles that don't end in a number lose their ends" with scenarios {
+  list = """
+    0 chapter Speckled Band, Part 2b
+    14 chapter Copper Beeches, Part-2
+    26 chapter Blue Carbuncle, Part II
+    38 chapter Chapter 12: Silver Blaze
+    """
+  with_book(() => {
+    expect shortened_stream(list, "--interval 12 --label-bytes 32")
+      == "ICY 200 OK\r\nicy-metaint: 12\r\n\r\n"
+        + "abcdefghijkl{block("Speckled Band,…")}mnopqrstuvwx{block("Copper Beeches…")}"
+        + "yz0123456789{block("Blue Carbuncle…")}ABCDEFGHIJKL{block("Chapter 12: Si…")}"
+  })
+}
+
+test "a numbered title that just fits is whole, and only a last number is kept" with scenarios {
+  list = """
+    0 chapter The Pool, Part 12
+    20 chapter The Pool, Part 123
+    40 chapter The Mock Turtle 12 34
+    """
+  with_book(() => {
+    expect shortened_stream(list, "--interval 16 --label-bytes 32")
+      == "ICY 200 OK\r\nicy-metaint: 16\r\n\r\n"
+        + "abcdefghijklmnop{block("The Pool, Part 12")}"
+        + "qrstuvwxyz012345{block("The Pool, … 123")}"
+        + "6789ABCDEFGHIJKL{block("The Mock Tu… 34")}"
+  })
+}
+
+test "the cut before a number splits no character and no escape" with scenarios {
+  list = """
+    0 chapter Le vieux cafe\u{301} du port 10
+    20 chapter Alice's A|B tests 7
+    40 chapter 第一章の長い題名 3
+    """
+  with_book(() => {
+    expect shortened_stream(list, "--interval 16 --label-bytes 32")
+      == "ICY 200 OK\r\nicy-metaint: 16\r\n\r\n"
+        + "abcdefghijklmnop{block("Le vieux ca… 10")}"
+        + "qrstuvwxyz012345{block(`Alice's A\|B… 7`)}"
+        + "6789ABCDEFGHIJKL{block("第一章の… 3")}"
+  })
+}
+
+test "a take may be just its number, even when it's carried into an excerpt" with scenarios {
+  list = "0 chapter Prologue\n4 take Pickup 12\n30 take Pickup 3\n"
+  with_book(() => {
+    expect shortened_stream(list, "--interval 10 --label-bytes 32 --from 10 --to 40")
+      == "ICY 200 OK\r\nicy-metaint: 10\r\n\r\n"
+        + "klmnopqrst{block("Prologue | … 12")}uvwxyz0123{block("Prologue | P… 3")}456789ABCD\u{0}"
+  })
+}
+
+test "respace keeps a number, even in a title that was shortened earlier" with scenarios {
+  input = "ICY 200 OK\r\nicy-metaint: 16\r\n\r\n"
+    + "abcdefghijklmnop{full_block("The Adventure of the Speckle… 1")}"
+    + "qrstuvwxyz012345{full_block("Tears | Slower on the last line 4")}6789ABCDEFGHIJKL\u{0}"
+  with_tool(() => {
+    ended = run_command("respace - --interval 24 --label-bytes 32", input: input)
+    expect ended.exit_code == 0 and ended.stderr.contains("shortened")
+    expect ended.stdout
+      == "ICY 200 OK\r\nicy-metaint: 24\r\n\r\n"
+        + "abcdefghijklmnopqrstuvwx{block("The Adventur… 1")}"
+        + "yz0123456789ABCDEFGHIJKL{block("Tears | Slow… 4")}"
+  })
+}

@@ -7,6 +7,7 @@ pub fn note(at: Size, title: Str) -> Cue { Cue { at, kind: :note, title } }
 // Generated titles are made of these. A reader sees each as one character.
 pub table Glyph | text: Str {
   letter        | "a"
+  digit         | "7"
   space         | " "
   tab           | "\t"
   quote         | "'"
