@@ -143,9 +143,13 @@ fn shorten(title: Str, room: Size) -> Text {
   claim escaped_size(result) <= room or (room < 3 and result == "…")
 
   if escaping.fitting_size(title, room) == title.size { return title }
-  (_, number) = split_number(title)
+  (words, number) = split_number(title)
   ending = ellipsis + if ellipsis.size + number.size <= room { number } else { "" }
-  end = unicode.grapheme_start(title, escaping.fitting_size(title, max(room - ending.size, 0)))
+  var size = escaping.fitting_size(title, max(room - ending.size, 0))
+
+  // After an earlier ellipsis, a number's first digits would pass for all of it.
+  if not number.is_empty() and words.ends_with(ellipsis) { size = min(size, words.size + 1) }
+  end = unicode.grapheme_start(title, size)
   proof escaping.longest_start_is_longest(title, max(room - ending.size, 0), end)
   title[..end] + ending
 }

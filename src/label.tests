@@ -110,15 +110,22 @@ test "a cut splits no character and no escape" {
   expect small(Glyph.family.text, "7") == ("…", "")
 }
 
+test "a number that follows an ellipsis is shown with every digit, or with none" {
+  expect small("The… 1234567890123", "").0 == "… 1234567890123"
+  expect small("The… 12345678901234", "").0 == "The… …"
+  expect small("Chapter", "… 123456") == ("Chapter", "… …")
+}
+
 // Every way to show these characters, best first. Any that keeps the number beats all that don't.
 fn versions(title: Str) -> List<Text> {
   (words, last_word) = title.cut_last(' ')
-  var all: List<Text> = [title]
+  var all: List<Text> = [title], starts = starts_of(title)
   if last_word is some(digits) and not digits.is_empty() and digits.bytes.all(b => b is '0'..='9') {
     all += starts_of(words).map(start => "{start}… {digits}")
+    if words.ends_with("…") { starts.retain(start => "{words} ".starts_with(start)) }
   }
 
-  all + starts_of(title).map(start => "{start}…")
+  all + starts.map(start => "{start}…")
 }
 
 // Its starts that lack at least one character, longest first.
@@ -157,6 +164,21 @@ test "a fitted label is the longest that fits" (
   })
 
   expect whole.fitted(capacity) == Label { chapter, note: notes.first() else "" }
+}
+
+test "fitting a title again keeps its whole number after the ellipsis, or shows none" (
+  glyphs: List<Glyph>,
+) {
+  digits = "1".repeat(each(1, 2, 13, 14, 20, 29))
+  first = Label { chapter: "{"Part ".repeat(9)}{title_of(glyphs)} {digits}" }.fitted(48)
+  expect first.chapter.ends_with("… {digits}")
+
+  shown = first.fitted(32).chapter
+  if digits.size <= 13 {
+    expect shown.ends_with("… {digits}") and shown.count("…") == 1
+  } else {
+    expect not shown.contains("1")
+  }
 }
 
 expect Label { chapter: "a".repeat(5000) }.fitted(max_capacity).encode().size == 4080

@@ -17,6 +17,7 @@ pub table Glyph | text: Str {
   backslash     | "\\"
   equals        | "="
   hash          | "#"
+  ellipsis      | "…"
   kanji         | "章"
   accented      | "e\u{301}"
   flag          | "🇮🇸"
