@@ -129,6 +129,15 @@ pub proof fn size_is_right(title: [u8], at: Int) {
   if at < title.size { size_is_right(title, at + 1) }
 }
 
+pub proof fn plain_end_adds_its_size(title: [u8], end: [u8]) {
+  require every byte in end { byte is not '\\' | '|' | ';' }
+
+  claim escaped_size(title + end) == escaped_size(title) + end.size
+  decreases end.size
+
+  if end.size > 0 { plain_end_adds_its_size(title, end[..end.size - 1]) }
+}
+
 pub spec fn longest_start(title: [u8], room: Int) -> Int {
   claim 0 <= result <= title.size
 

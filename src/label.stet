@@ -138,8 +138,7 @@ pub fn Label.fitted(self, capacity: Capacity) -> Label {
 // number follows the ellipsis if there's room for both. The ellipsis is there even if nothing fits.
 fn shorten(title: Str, room: Size) -> Text {
   claim is_start_of(result, title)
-  claim result.bytes
-    == if escaped_size(title) <= room { title.bytes } else { kept_of(title, room) + "…".bytes }
+  claim result.bytes == if escaped_size(title) <= room { title.bytes } else { cut_to(title, room) }
   claim escaped_size(result) <= room or (room < 3 and result == "…")
 
   if escaping.fitting_size(title, room) == title.size { return title }
@@ -150,12 +149,15 @@ fn shorten(title: Str, room: Size) -> Text {
   // After an earlier ellipsis, a number's first digits would pass for all of it.
   if not number.is_empty() and words.ends_with(ellipsis) { size = min(size, words.size + 1) }
   end = unicode.grapheme_start(title, size)
-  proof escaping.longest_start_is_longest(title, max(room - ending.size, 0), end)
+  proof cut_fits(title, room)
   title[..end] + ending
 }
 
 // Splits "Part 12" into "Part" and " 12". The second is empty if the title doesn't end in a number.
 fn split_number(title: Str) -> (Str, Str) {
+  claim result.1.bytes == number_of(title)
+  claim result.0.bytes == title.bytes[..title.size - result.1.size]
+
   at = title.bytes.find_last_where(byte => not byte.is_digit()) else return (title, "")
   if title[at] == ' ' and at + 1 < title.size { (title[..at], title[at..]) } else { (title, "") }
 }
@@ -191,30 +193,95 @@ pub spec fn Titles.of(self, kind: Kind) -> [u8] {
 
 pub spec fn Label.titles(self) -> Titles { Titles { chapter: @chapter.bytes, note: @note.bytes } }
 
-// A title that's cut keeps all the characters that fit. A note goes only if none of them does.
+// A title that's cut keeps all the characters that fit. A note goes only if nothing but an ellipsis
+// would be left of it.
 pub spec fn Label.shown_in(self, capacity: Capacity) -> Titles {
   opaque
 
   if text_of(@chapter, @note).size <= capacity { return @titles() }
   spare = capacity - text_of(@chapter, "").size
   if spare < 0 {
-    return Titles { chapter: kept_of(@chapter, capacity - text_of("", "").size) + "…".bytes }
+    return Titles { chapter: cut_to(@chapter, capacity - text_of("", "").size) }
   }
 
-  kept = kept_of(@note, spare - " | ".size)
-  Titles { chapter: @chapter.bytes, note: if kept.is_empty() { [] } else { kept + "…".bytes } }
+  cut = cut_to(@note, spare - " | ".size)
+  Titles { chapter: @chapter.bytes, note: if cut == "…".bytes { [] } else { cut } }
 }
 
-// The characters of a title that fit in `room` bytes with an ellipsis after them. The unicode
+// What's shown of a title that takes more than `room` bytes.
+spec fn cut_to(title: Str, room: Int) -> [u8] { kept_of(title, room) + ending_of(title, room) }
+
+// An ellipsis, and then the title's number if both fit.
+spec fn ending_of(title: [u8], room: Int) -> [u8] {
+  both = "…".bytes + number_of(title)
+  if both.size <= room { both } else { "…".bytes }
+}
+
+// The characters of a title that fit in `room` bytes with the ending after them. The unicode
 // library says where a character begins.
 spec fn kept_of(title: Str, room: Int) -> [u8] {
-  title.bytes[..unicode.grapheme_start(title, escaping.longest_start(title, max(room - 3, 0)))]
+  fitting = escaping.longest_start(title, max(room - ending_of(title, room).size, 0))
+  title.bytes[..unicode.grapheme_start(title, min(fitting, last_cut(title)))]
 }
 
-// True if `shown` is the title, or its first whole code points and then an ellipsis.
+// The space and the digits that a title ends with, or nothing if it doesn't end in a number.
+spec fn number_of(title: [u8]) -> [u8] {
+  space = title.find_last(' ') else return []
+  is_number = space + 1 < title.size and every i in space + 1..title.size { '0' <= title[i] <= '9' }
+  if is_number { title[space..] } else { [] }
+}
+
+// How far into a title a cut may be. It's never among the digits of a number after an ellipsis.
+spec fn last_cut(title: [u8]) -> Int {
+  space = title.size - number_of(title).size
+  if space < title.size and title[..space].ends_with("…") { space + 1 } else { title.size }
+}
+
+// True if `shown` is the title, or its first whole code points and then an ellipsis. All that may
+// follow the ellipsis is the title's whole number.
 spec fn is_start_of(shown: [u8], title: [u8]) -> Bool {
-  kept = shown.size - 3
-  shown == title or (title.is_boundary(kept) and shown == title[..kept] + "…".bytes)
+  shown == title
+    or is_cut_with(shown, title, "…")
+    or is_cut_with(shown, title, "…".bytes + number_of(title))
+}
+
+spec fn is_cut_with(shown: [u8], title: [u8], ending: [u8]) -> Bool {
+  kept = shown.size - ending.size
+  title.is_boundary(kept) and kept <= last_cut(title) and shown == title[..kept] + ending
+}
+
+// A title's number is shown whenever there's room for it after an ellipsis. So two titles with
+// different numbers never look alike then.
+pub proof fn number_stays(label: Label, capacity: Capacity) {
+  spec shown = label.fitted(capacity)
+  spec chapter_number = number_of(label.chapter)
+  spec note_number = number_of(label.note)
+
+  claim if text_of("…".bytes + chapter_number, "").size <= capacity {
+    number_of(shown.chapter) == chapter_number
+  }
+
+  claim if text_of(label.chapter, "…".bytes + note_number).size <= capacity {
+    number_of(shown.note) == note_number
+  }
+
+  size_of_text(label.chapter, "")
+  size_of_text("", "")
+  size_of_text("…".bytes + chapter_number, "")
+  size_of_text(label.chapter, "…".bytes + note_number)
+  number_of_cut(label.chapter, capacity - 15)
+  number_of_cut(label.note, capacity - text_of(label.chapter, "").size - 3)
+}
+
+// However little room there is, a title never ends in any number but its own.
+pub proof fn number_is_its_own(label: Label, capacity: Capacity) {
+  spec shown = label.fitted(capacity)
+
+  claim number_of(shown.chapter).is_empty() or number_of(shown.chapter) == number_of(label.chapter)
+  claim number_of(shown.note).is_empty() or number_of(shown.note) == number_of(label.note)
+
+  number_of_cut(label.chapter, capacity - 15)
+  number_of_cut(label.note, capacity - text_of(label.chapter, "").size - 3)
 }
 
 // A chapter title is shown the same, whatever note goes with it.

@@ -20,17 +20,33 @@ pub proof fn shown_text_fits(label: Label, capacity: Capacity) {
   claim text_of(shown.chapter, shown.note).size <= capacity
 
   size_of_text(shown.chapter, shown.note)
-  kept_fits(label.chapter, capacity - 15)
-  kept_fits(label.note, capacity - text_of(label.chapter, "").size - 3)
+  cut_fits(label.chapter, capacity - 15)
+  cut_fits(label.note, capacity - text_of(label.chapter, "").size - 3)
 }
 
-proof fn kept_fits(title: Str, room: Int) {
+proof fn cut_fits(title: Str, room: Int) {
   spec kept = kept_of(title, room)
+  spec ending = ending_of(title, room)
 
-  claim escaped_size(kept + "…".bytes) <= max(room, 3)
-  claim room > 3 or kept.is_empty()
+  claim escaped_size(cut_to(title, room)) <= max(room, 3)
+  claim room > 3 or cut_to(title, room) == "…".bytes
 
-  escaping.longest_start_is_longest(title, max(room - 3, 0), kept.size)
+  escaping.longest_start_is_longest(title, max(room - ending.size, 0), kept.size)
+  escaping.plain_end_adds_its_size(kept, ending)
+}
+
+proof fn number_of_cut(title: Str, room: Int) {
+  spec cut = cut_to(title, room)
+  spec number = number_of(title)
+
+  claim number_of(cut) == if 3 + number.size <= room { number } else { [] }
+
+  if 3 + number.size <= room and not number.is_empty() {
+    prove cut[cut.size - number.size] == ' '
+    prove every i in cut.size - number.size + 1..cut.size { '0' <= cut[i] <= '9' }
+  } else {
+    prove cut[cut.size - 1] == 0xa6
+  }
 }
 
 // A label with at most one separator, and no other field.
@@ -90,7 +106,11 @@ proof fn start_is_title(shown: [u8], title: [u8]) {
   claim is_title(shown)
 
   if shown != title {
-    cues.printable_cut(title, shown.size - 3)
-    cues.printable_join(title[..shown.size - 3], "…")
+    number = if is_cut_with(shown, title, "…") { [] } else { number_of(title) }
+    kept = shown.size - 3 - number.size
+    cues.printable_cut(title, kept)
+    cues.printable_cut(title, title.size - number.size)
+    cues.printable_join("…", number)
+    cues.printable_join(title[..kept], "…".bytes + number)
   }
 }
