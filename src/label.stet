@@ -266,9 +266,6 @@ pub proof fn number_stays(label: Label, capacity: Capacity) {
   }
 
   size_of_text(label.chapter, "")
-  size_of_text("", "")
-  size_of_text("…".bytes + chapter_number, "")
-  size_of_text(label.chapter, "…".bytes + note_number)
   number_of_cut(label.chapter, capacity - 15)
   number_of_cut(label.note, capacity - text_of(label.chapter, "").size - 3)
 }
@@ -279,9 +276,6 @@ pub proof fn number_is_its_own(label: Label, capacity: Capacity) {
 
   claim number_of(shown.chapter).is_empty() or number_of(shown.chapter) == number_of(label.chapter)
   claim number_of(shown.note).is_empty() or number_of(shown.note) == number_of(label.note)
-
-  number_of_cut(label.chapter, capacity - 15)
-  number_of_cut(label.note, capacity - text_of(label.chapter, "").size - 3)
 }
 
 // A chapter title is shown the same, whatever note goes with it.

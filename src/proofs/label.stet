@@ -40,13 +40,6 @@ proof fn number_of_cut(title: Str, room: Int) {
   spec number = number_of(title)
 
   claim number_of(cut) == if 3 + number.size <= room { number } else { [] }
-
-  if 3 + number.size <= room and not number.is_empty() {
-    prove cut[cut.size - number.size] == ' '
-    prove every i in cut.size - number.size + 1..cut.size { '0' <= cut[i] <= '9' }
-  } else {
-    prove cut[cut.size - 1] == 0xa6
-  }
 }
 
 // A label with at most one separator, and no other field.
@@ -108,9 +101,7 @@ proof fn start_is_title(shown: [u8], title: [u8]) {
   if shown != title {
     number = if is_cut_with(shown, title, "…") { [] } else { number_of(title) }
     kept = shown.size - 3 - number.size
-    cues.printable_cut(title, kept)
     cues.printable_cut(title, title.size - number.size)
-    cues.printable_join("…", number)
     cues.printable_join(title[..kept], "…".bytes + number)
   }
 }
