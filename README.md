@@ -42,7 +42,7 @@ cue at  label at           late by  result     cue
 | Result | Meaning |
 |-|-|
 | shown | It's in the first block at or after its position. |
-| shortened | The same, but cut to fit `--label-bytes`, and ended with `…`. The take is cut before the chapter. |
+| shortened | The same, but cut to fit `--label-bytes`, with `…` where it's cut. A number at its end stays. The take is cut before the chapter. |
 | too close | A later cue replaces it before that block. A chapter replaces both titles, and a take only a take. |
 | without room | It's a take, and the chapter fills the label. |
 | unchanged | The player already shows that label, perhaps because two titles shorten alike. |
@@ -50,6 +50,18 @@ cue at  label at           late by  result     cue
 | outside excerpt | It's neither inside the excerpt nor carried into it. |
 
 A stream only records where its labels appear. So `extract` lists those positions, and `respace` counts lateness from them. For the least delay, weave again from the original cue list.
+
+## Long titles
+
+If a title that ends in a space and digits doesn't fit, the number stays, and the words before it give way. That goes for chapters and takes, in `weave` and `respace`. With `--label-bytes 48`:
+
+| Title | The player shows |
+|-|-|
+| `The Adventure of the Speckled Band, Part 1` | `The Adventure of the Speckle… 1` |
+| `The Adventure of the Speckled Band, Part 10` | `The Adventure of the Speckl… 10` |
+| `The Adventure of the Speckled Band, Part II` | `The Adventure of the Speckled …` |
+
+If there's room for nothing else, it's just `… 10`. If even that doesn't fit, the title is cut like one with no number, except that a number which already follows a `…` is left out whole.
 
 ## Excerpts
 
@@ -102,8 +114,9 @@ The proofs are about calls that return. They begin after the greeting and after 
 - After its greeting, a stream is refused as damaged only if it ends inside a block or has one that doesn't read as a label, and no such stream is accepted. For an excerpt, only the blocks before its end count, and those among the first ten bytes of audio if a position is a time.
 
 **Proved of labels and cues:**
-- A fitted label fits `--label-bytes`. One that already fits is left whole, and so is a chapter that fits by itself. A take is dropped only if the chapter is cut, or if not even its first character fits with an ellipsis.
-- A shortened title is the start of the original and an ellipsis. It's cut at the start of the character in which the room runs out, and never inside a code point. The unicode library says where a character starts, so that accents and emoji stay whole is only tested.
+- A fitted label fits `--label-bytes`. One that already fits is left whole, and so is a chapter that fits by itself. A take is dropped only if the chapter is cut, or if nothing but an ellipsis would be left of it.
+- A title's number is shown, with every digit, whenever there's room for it after an ellipsis and a space. No title is shown ending in any number but its own.
+- A shortened title is the start of the original, an ellipsis, and its number if that has room. It's cut at the start of the character in which the room runs out, or before the digits if its number already follows an ellipsis and would be split. It's never cut inside a code point. The unicode library says where a character starts, so that accents and emoji stay whole is only tested.
 - A label reads back with the same chapter and take, whole or shortened, for any titles that a cue list can give. What's made of another program's labels, and which blocks count as labels at all, is otherwise only tested.
 - Each cue that's read is placed once: a byte position as it is, and a time with the tag's length added. They come out in the order of those positions, with chapters first at a tie. That every line's cue is read is only tested.
 - A time, once it's read, becomes the first byte position that isn't before it, counted from the tag's end at the `--bitrate` that you give. Nothing checks that rate against the audio. Finding the tag's end is only tested.
