@@ -114,7 +114,7 @@ The proofs are about calls that return. They begin after the greeting and after 
 - After its greeting, a stream is refused as damaged only if it ends inside a block or has one that doesn't read as a label, and no such stream is accepted. For an excerpt, only the blocks before its end count, and those among the first ten bytes of audio if a position is a time.
 
 **Proved of labels and cues:**
-- A fitted label fits `--label-bytes`. One that already fits is left whole, and so is a chapter that fits by itself. A take is dropped only if the chapter is cut, or if nothing but an ellipsis would be left of it.
+- A fitted label fits `--label-bytes`. One that already fits is left whole, and so is a chapter that fits by itself. A take is dropped only if the chapter is cut, or if it doesn't fit and cutting it would leave just an ellipsis.
 - A title's number is shown, with every digit, whenever there's room for it after an ellipsis and a space. No title is shown ending in any number but its own.
 - A shortened title is the start of the original, an ellipsis, and its number if that has room. It's cut at the start of the character in which the room runs out, or before the digits if its number already follows an ellipsis and would be split. It's never cut inside a code point. The unicode library says where a character starts, so that accents and emoji stay whole is only tested.
 - A label reads back with the same chapter and take, whole or shortened, for any titles that a cue list can give. What's made of another program's labels, and which blocks count as labels at all, is otherwise only tested.

@@ -74,6 +74,7 @@ fn small(chapter: Str, note: Str) -> (Text, Text) {
 test "the note is shortened, and then left out, before the chapter loses anything" {
   expect small("Chapter 1", "tk 12") == ("Chapter 1", "tk 12")
   expect small("Chapter 1", "tk 123") == ("Chapter 1", "tk…")
+  expect small("Chapter 1", "…") == ("Chapter 1", "…")
   expect small("Chapter 12345", "7") == ("Chapter 12345", "7")
   expect small("Chapter 12345", each("78", "…")) == ("Chapter 12345", "")
   expect small("Chapter 123456789", "7") == ("Chapter 123456789", "")
@@ -160,7 +161,10 @@ test "a fitted label is the longest that fits" (
   chapter =
     versions(whole.chapter).filter(chapter => Label { chapter }.encode().size <= capacity)[0]
   notes = versions(whole.note).filter(note => {
-    chapter == whole.chapter and note != "…" and Label { chapter, note }.encode().size <= capacity
+    says_something = note == whole.note or note != "…"
+    chapter == whole.chapter
+      and says_something
+      and Label { chapter, note }.encode().size <= capacity
   })
 
   expect whole.fitted(capacity) == Label { chapter, note: notes.first() else "" }
