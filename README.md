@@ -100,28 +100,31 @@ Beware of what follows from this format:
 
 ## What's proved, and what's tested
 
-The proofs are about calls that return. They begin after the greeting and after the cue list has been read, and suppose that the input doesn't change while it's read. They end at the bytes that a command hands to its output. src/plan.stet says what the stream and the results have to be, and src/transfer.stet has each command's claims.
+The proofs say what a command has written if it succeeds. They begin once the options, the greeting and the cue list have been read, and end at the bytes that it hands to its output. They suppose that the input doesn't change meanwhile: audio that's rewritten during a run can come out as a mix of old and new, without warning. src/plan.stet says what the stream and the results have to be, and src/transfer.stet has each command's claims.
 
 **Proved of the commands,** however the input's bytes arrive:
-- `weave` writes your audio unchanged, or exactly the excerpt's bytes of it, with a block after each whole interval. The block has the latest chapter and take up to its position in the whole book, leaving aside cues at or after an excerpt's end. It's fitted to the player, and is empty exactly when that label hasn't changed. A cue leaves no trace in the stream before its position.
-- `weave` places the cues by the tag's length as it's measured on the whole input, even if the tag's header arrives in pieces.
-- An excerpt starts and ends at the positions that were read, with the tag's length added to a time, or at the chapter cue with that title and the next one. Adjoining excerpts join up. The two positions that are handed to the report are those of the bytes sent, and there's at least one such byte.
+- `weave` writes your audio unchanged, or exactly the excerpt's bytes of it, with a block after each whole interval.
+- Each block brings the player up to date with the latest chapter and take, shortened to fit. For an excerpt, cues before its start count too, but none at or after its end. A block is empty exactly when the label hasn't changed.
+- A cue leaves no trace in the stream before its position.
+- A tag that arrives in pieces, or has label blocks inside it, is measured as if it came whole.
+- An excerpt goes from `--from` to `--to`, or from the chapter cue with that title to the next one. Adjoining excerpts join up. The report is given the start and end of the audio that was really sent, which is never empty.
 - A take never hides, delays or shortens a chapter title: each block leaves the player with the chapter that it would have without any takes.
 - `strip` writes exactly the stream's audio, and the audio in a woven stream is exactly what was woven.
 - The cues that `extract` writes rebuild every label that it read, each at its block's position.
-- `respace` writes what `weave` would for the stream's audio and cues that rebuild its labels, up to any excerpt's end. It measures the tag on that audio, even if there are blocks inside the tag's header.
-- Every cue gets one result, which agrees with the stream. It's outside the excerpt exactly when it's at or after the end that was asked for, or is before the start and is replaced by then. Any other is shown or shortened exactly when no later cue replaces it and the first block at or after it carries its title. Otherwise it gets the reason from the table above.
-- After its greeting, a stream is refused as damaged only if it ends inside a block or has one that doesn't read as a label, and no such stream is accepted. For an excerpt, only the blocks before its end count, and those among the first ten bytes of audio if a position is a time.
+- `respace` writes what `weave` would, given the stream's audio, and its labels as cues.
+- Every cue gets one result, which agrees with the stream and means what the table under "The report" says.
+- After its greeting, a stream is refused as damaged only if it ends inside a block or has one that doesn't read as a label, and no such stream is accepted. For an excerpt, that goes for the blocks before its end. If a position is a time, damage among the first ten bytes of audio may be refused too.
 
 **Proved of labels and cues:**
-- A fitted label fits `--label-bytes`. One that already fits is left whole, and so is a chapter that fits by itself. A take is dropped only if the chapter is cut, or if it doesn't fit and cutting it would leave just an ellipsis.
-- A title's number is shown, with every digit, whenever there's room for it after an ellipsis and a space. No title is shown ending in any number but its own.
-- A shortened title is the start of the original, an ellipsis, and its number if that has room. It's cut at the start of the character in which the room runs out, or before the digits if its number already follows an ellipsis and would be split. It's never cut inside a code point. The unicode library says where a character starts, so that accents and emoji stay whole is only tested.
+- Every label fits `--label-bytes`. One that already fits is left whole, and so is a chapter that fits by itself. A take is dropped only if the chapter is cut, or if it doesn't fit and cutting it would leave just `…`.
+- The number at a title's end is shown whole whenever `…`, a space and that number fit. A take has only the room that the whole chapter title leaves.
+- If a title is shown with a number at its very end, that number is its own, with every digit. Digits just before a `…` may be only part of a number, as in `Take 1…` for `Take 123456`.
+- A shortened title is as many of its first characters as fit, then `…`, and its number if that has room. "Long titles" gives the one exception. The proof takes the unicode library's word for where a character starts, so keeping accents and emoji whole is only tested.
 - A label reads back with the same chapter and take, whole or shortened, for any titles that a cue list can give. What's made of another program's labels, and which blocks count as labels at all, is otherwise only tested.
 - Each cue that's read is placed once: a byte position as it is, and a time with the tag's length added. They come out in the order of those positions, with chapters first at a tie. That every line's cue is read is only tested.
-- A time, once it's read, becomes the first byte position that isn't before it, counted from the tag's end at the `--bitrate` that you give. Nothing checks that rate against the audio. Finding the tag's end is only tested.
+- A time, once it's read, is never placed early, counted from the tag's end at the `--bitrate` that you give. Nothing checks that rate against the audio. That it goes to the very first byte that isn't early is proved of the arithmetic, but only tested of the commands.
 
-**Checked by the compiler:** no command writes a file except by the one library call that saves all of it or nothing.
+**Checked by the compiler:** no command writes a file except by one library call, which saves all of an ordinary file or nothing. A pipe may get part of a result.
 
 **Checked on every call:** that cues reach the weaver in order and in time for their blocks, and that the title for `--chapter` is still there once the cues are placed. If not, the program would panic.
 
@@ -135,4 +138,4 @@ The proofs are about calls that return. They begin after the greeting and after 
 - That `send` in src/transfer.stet, which keeps the proofs' record of the output, really writes it.
 - That a crash, a failing disk or a damaged stream leaves any command's `--out` file either as it was or complete.
 - That no command writes its result to a file that it reads, and that a lost report is an error.
-- That the commands finish, and don't panic.
+- That the commands succeed on good input, and never hang or panic.
