@@ -36,3 +36,27 @@ Smaller things:
 - The 23 given cases, and 6,000 random ones against a separate model. Each was woven and then re-spaced twice, unless its excerpt was rightly refused as empty (1,750 were, at some step). Every stream was stripped, extracted and woven again. They mixed tags, times, ties, excerpts, numbers of up to 20 digits, ellipses, quotes, separators, accents and emoji. Of the report, only the count of cues was compared.
 - 634 MB with 200,000 shuffled cues through `weave | respace | strip` (2 s, same checksum), 200,000 cues at one position, and a stream woven inside another.
 - The largest and malformed positions, rates and intervals; links, closed standard streams, a growing file, and pipes that stall for 70 s.
+
+## 2027-01-08, second review, at b6a3d87
+
+**No new bug.** The code hasn't changed since the review above, and its bug is still there.
+
+### For the owner to decide
+
+Each follows the rules as they're written, and could hurt:
+1. **`Part 1 of 4` keeps the wrong number.** At `--label-bytes 48`, `The Adventure of the Speckled Band, Part 1 of 4` is sent as `The Adventure of the Speckle… 4`, and `Part 2 of 4` is `unchanged`. That's the ticket's rule, but the player never changes, and a reviewer of part 1 would quote "4".
+2. **A failed command in a pipeline can cost a good `--out` file.** What it has sent by then is a valid stream, so the next command saves that and exits with 0. With 160,000 bytes of audio, `weave book cues --from 999999 | respace - --interval 4096 -o keep.icy` left just a greeting in keep.icy. `respace damaged.icy --interval 4096 | strip - -o keep.mp3` left 57,344 bytes. The first command does print its error, but a script needs `pipefail` to notice, and the old file is gone by then.
+3. **Ctrl-C loses a live recording.** After 5 MB was piped into `weave - cues -o live.icy`, it left no live.icy, which keeps rule 7. It did leave a hidden `.live.icy.….saving~` of 4.7 MB, without a word. Such a file stays until the next save to that name. With `> live.icy`, the stream is written as it arrives.
+
+Smaller things:
+- NOTES.md says that with a `--to` beyond the audio, a cue past the audio's end is "after last block". If it's past `--to` as well, it's "outside excerpt": try `2000000 take b` with `--to 1000000` and 160,000 bytes. The program agrees with README.md and the excerpts' ticket, so it's the note that says too much.
+- `respace` puts spaces around another program's bare `|`, so a label that fitted can be cut. `StreamTitle='Rock|Pop Part 123';` is 32 bytes, and at `--label-bytes 32` becomes `Rock | Pop… 123`. A bar at the end is dropped: `A |` becomes `A`.
+- `cat cues | titleweave weave - /dev/stdin` reads one pipe as both inputs, and gives a stream with no audio and exit code 0.
+
+### Tried, with nothing found
+
+- The report's whole text, which the first review left out: 20,143 runs of `weave` and `respace` against a new model, comparing each stream, 67,876 rows, the lateness in seconds and the summaries, apart from column spacing. Another 1,532 excerpts were rightly refused. They mixed `--chapter`, times, tags and fractional rates, and titles with flags, joined emoji, keycaps, Hangul, Hindi, Thai and accented separators.
+- Live input from standard input, a named pipe and a descriptor, to a pipe or a redirected file, in all four commands. Non-blocking pipes and sockets, a report of 1 MB whose reader stalls for 75 s, and named pipes whose other end comes 130 s late.
+- Five signals during a save, a limit on file size, eight saves to one name at once, a private file, a dangling link, odd file names, and an input reached as `--out` through `..` or a descriptor.
+- Cue lists in UTF-16 or with odd times and spaces, other servers' greetings and labels, and a greeting cut at every byte.
+- 6 GB through `weave | respace | extract` (7 s), 20 MB at `--interval 1` (1 s), and a million labels through `respace` (1.4 s).
