@@ -994,3 +994,56 @@ test "respace keeps a number, even in a title that was shortened earlier" with s
         + "yz0123456789ABCDEFGHIJKL{block("Tears | Slow… 4")}"
   })
 }
+
+test "a chapter isn't cut inside a number, as the README shows" with scenarios {
+  list = """
+    0 chapter The Chapter 123: Silver Blaze
+    9 chapter And then… 1984 came
+    17 chapter The Chapter 12: Silver Blaze
+    25 chapter Summer of 1984, Part 2
+    33 chapter 123456789012345678
+    41 chapter A long road 1,000 miles
+    """
+  with_book(() => {
+    expect shortened_stream(list, "--interval 8 --label-bytes 32")
+      == "ICY 200 OK\r\nicy-metaint: 8\r\n\r\n"
+        + "abcdefgh{block("The Chapter …")}ijklmnop{block("And then… …")}"
+        + "qrstuvwx{block("The Chapter 12…")}yz012345{block("Summer of … 2")}"
+        + "6789ABCD{block("…")}EFGHIJKL{block("A long road 1,…")}"
+  })
+}
+
+test "a take isn't cut inside a number, and has no room if nothing else is left" with scenarios {
+  list = """
+    0 chapter Tears
+    2 take Take 123456
+    14 take 1234567890
+    26 take Take 12345
+    38 chapter Prologue
+    40 take Pickup 123
+    """
+  with_book(() => {
+    write_file("cues", list)
+    ended = run_command("weave book cues --interval 12 --label-bytes 32")
+    expect ended.exit_code == 0 and ended.stderr.contains("without room  take 1234567890\n")
+    expect ended.stdout
+      == "ICY 200 OK\r\nicy-metaint: 12\r\n\r\n"
+        + "abcdefghijkl{block("Tears | Take …")}mnopqrstuvwx{block("Tears")}"
+        + "yz0123456789{block("Tears | … 12345")}ABCDEFGHIJKL{block("Prologue | Pic…")}"
+  })
+}
+
+test "respace cuts no title inside a number" with scenarios {
+  input = "ICY 200 OK\r\nicy-metaint: 16\r\n\r\n"
+    + "abcdefghijklmnop\u{3}StreamTitle='The Chapter 123: Silver Blaze';{"\u{0}".repeat(4)}"
+    + "qrstuvwxyz012345\u{3}StreamTitle='Tears | Line 2048 again';{"\u{0}".repeat(10)}"
+    + "6789ABCDEFGHIJKL\u{0}"
+  with_tool(() => {
+    ended = run_command("respace - --interval 24 --label-bytes 32", input: input)
+    expect ended.exit_code == 0 and ended.stderr.contains("shortened")
+    expect ended.stdout
+      == "ICY 200 OK\r\nicy-metaint: 24\r\n\r\n"
+        + "abcdefghijklmnopqrstuvwx{block("The Chapter …")}"
+        + "yz0123456789ABCDEFGHIJKL{block("Tears | Line …")}"
+  })
+}
