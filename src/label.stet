@@ -217,11 +217,10 @@ spec fn ending_of(title: [u8], room: Int) -> [u8] {
   if both.size <= room { both } else { "…".bytes }
 }
 
-// The characters of a title that fit in `room` bytes with the ending after them. The unicode
-// library says where a character begins.
+// The characters of a title that fit in `room` bytes with the ending after them.
 spec fn kept_of(title: Str, room: Int) -> [u8] {
   fitting = escaping.longest_start(title, max(room - ending_of(title, room).size, 0))
-  title.bytes[..unicode.grapheme_start(title, min(fitting, last_cut(title)))]
+  title.bytes[..last_cut(title, fitting)]
 }
 
 // The space and the digits that a title ends with, or nothing if it doesn't end in a number.
@@ -231,14 +230,23 @@ spec fn number_of(title: [u8]) -> [u8] {
   if is_number { title[space..] } else { [] }
 }
 
-// How far into a title a cut may be. It's never among the digits of a number after an ellipsis.
-spec fn last_cut(title: [u8]) -> Int {
-  space = title.size - number_of(title).size
-  if space < title.size and title[..space].ends_with("…") { space + 1 } else { title.size }
+// The last place up to `at` where a title may be cut, which is at the start of a character and not
+// inside a number. The unicode library says where a character starts.
+spec fn last_cut(title: Str, at: Size) -> Size {
+  claim result <= at and title.is_boundary(result) and not splits_number(title, result)
+  decreases at
+
+  start = unicode.grapheme_start(title, at)
+  if splits_number(title, start) { last_cut(title, start - 1) } else { start }
 }
 
-// True if `shown` is the title, or its first whole code points and then an ellipsis. All that may
-// follow the ellipsis is the title's whole number.
+// True if a cut here would part two of the digits 0 to 9.
+spec fn splits_number(title: [u8], at: Int) -> Bool {
+  title.get(at - 1) is some('0'..='9') and title.get(at) is some('0'..='9')
+}
+
+// True if `shown` is the title, or its first whole code points and whole numbers and then an
+// ellipsis. All that may follow the ellipsis is the whole number at the title's end.
 spec fn is_start_of(shown: [u8], title: [u8]) -> Bool {
   shown == title
     or is_cut_with(shown, title, "…")
@@ -247,7 +255,7 @@ spec fn is_start_of(shown: [u8], title: [u8]) -> Bool {
 
 spec fn is_cut_with(shown: [u8], title: [u8], ending: [u8]) -> Bool {
   kept = shown.size - ending.size
-  title.is_boundary(kept) and kept <= last_cut(title) and shown == title[..kept] + ending
+  title.is_boundary(kept) and not splits_number(title, kept) and shown == title[..kept] + ending
 }
 
 // A title's number is shown whenever there's room for it after an ellipsis. So two titles with

@@ -120,23 +120,29 @@ test "a number that follows an ellipsis is shown with every digit, or with none"
 // Every way to show these characters, best first. Any that keeps the number beats all that don't.
 fn versions(title: Str) -> List<Text> {
   (words, last_word) = title.cut_last(' ')
-  var all: List<Text> = [title], starts = starts_of(title)
+  var all: List<Text> = [title]
   if last_word is some(digits) and not digits.is_empty() and digits.bytes.all(b => b is '0'..='9') {
     all += starts_of(words).map(start => "{start}… {digits}")
-    if words.ends_with("…") { starts.retain(start => "{words} ".starts_with(start)) }
   }
 
-  all + starts.map(start => "{start}…")
+  all + starts_of(title).map(start => "{start}…")
 }
 
-// Its starts that lack at least one character, longest first.
+// Its starts that lack at least one character and have no part of a number, longest first.
 fn starts_of(title: Str) -> List<Text> {
   var starts = List<Text>()
   for count in reverse 0..unicode.grapheme_count(title) {
-    starts.push(unicode.first_graphemes(title, count))
+    start = unicode.first_graphemes(title, count)
+    if numbers_in(title).starts_with(numbers_in(start)) { starts.push(start) }
   }
 
   starts
+}
+
+// Its runs of the digits 0 to 9, each with a comma after it.
+fn numbers_in(title: Str) -> Text {
+  spaced = title.bytes.map(byte => if byte is '0'..='9' { byte } else { u8(' ') })
+  spaced.utf8_lossy().words().map(digits => "{digits},").join("")
 }
 
 type DigitCount = Int where 0 <= it <= 20
@@ -144,6 +150,19 @@ type DigitCount = Int where 0 <= it <= 20
 // With no digits, it ends in a number only by chance.
 fn numbered(glyphs: [Glyph], digit_count: DigitCount) -> Text {
   "{title_of(glyphs)} {"01234567899876543210"[..digit_count]}".trim()
+}
+
+fn best_fit(whole: Label, capacity: Capacity) -> Label {
+  chapter =
+    versions(whole.chapter).filter(chapter => Label { chapter }.encode().size <= capacity)[0]
+  notes = versions(whole.note).filter(note => {
+    says_something = note == whole.note or note != "…"
+    chapter == whole.chapter
+      and says_something
+      and Label { chapter, note }.encode().size <= capacity
+  })
+
+  Label { chapter, note: notes.first() else "" }
 }
 
 test "a fitted label is the longest that fits" (
@@ -158,16 +177,26 @@ test "a fitted label is the longest that fits" (
     note: numbered(second, each(0, second_digits)),
   }
 
-  chapter =
-    versions(whole.chapter).filter(chapter => Label { chapter }.encode().size <= capacity)[0]
-  notes = versions(whole.note).filter(note => {
-    says_something = note == whole.note or note != "…"
-    chapter == whole.chapter
-      and says_something
-      and Label { chapter, note }.encode().size <= capacity
-  })
+  expect whole.fitted(capacity) == best_fit(whole, capacity)
+}
 
-  expect whole.fitted(capacity) == Label { chapter, note: notes.first() else "" }
+// What may come between two runs of digits. The last two join a digit to make one character.
+table Joint   | text: Str {
+  space       | " "
+  comma       | ","
+  word        | " of "
+  bar         | "|"
+  ellipsis    | "… "
+  wide_digit  | "２"
+  keycap      | "\u{20e3}"
+  number_sign | "\u{600}"
+}
+
+test "numbers anywhere in a title are whole or left out" (parts: List<(Joint, DigitCount)>) {
+  capacity: Capacity = each(32, 48)
+  title = parts.map(((joint, count)) => joint.text + "7".repeat(count)).join("").trim()
+  whole = each(Label { chapter: title }, Label { chapter: "Tears", note: title })
+  expect whole.fitted(capacity) == best_fit(whole, capacity)
 }
 
 test "fitting a title again keeps its whole number after the ellipsis, or shows none" (
