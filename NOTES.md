@@ -1,7 +1,7 @@
 # Notes
 
 ## Open questions
-- What should a title become if not even `…`, the space and its whole number fit? That takes 14 digits in a chapter at `--label-bytes 32`, but it's common for a take beside a long chapter. I took it that it's shortened like a title with no number, so `Pickup 123` in six bytes is `Pic…`. That cut may fall among the digits, as in `Take 1…` for `Take 123456`. But if the number already follows a `…`, none of its digits are shown, since `… 1…` would break rule 12.
+None.
 
 ## Rules that must always hold
 1. Removing the labels gives me my file back, byte for byte and tag and all, however often it was re-spaced. From an excerpt it gives exactly the bytes that I asked for, so adjoining excerpts join up into my file.
@@ -16,6 +16,7 @@
 10. After each of an excerpt's blocks, my player shows the chapter and take in force at that point of the whole book, leaving aside cues at or after the excerpt's end.
 11. A label that fits is sent whole.
 12. The number that's shown after a `…` is the title's own, with every digit.
+13. Shortening never shows some of a number's digits without the rest.
 
 ## Other rules
 - Cues may be listed in any order, and play in the order of their final positions, with the tag's length added to each time. At one position, chapters come before takes, and otherwise the later line wins.
@@ -29,7 +30,6 @@
 - Crowded cues don't queue. Of two chapters between the same two blocks, the later is shown and the earlier is too close.
 - A chapter clears the take, and shares its label with a take that follows it.
 - A title ends in a number if it ends with an ordinary space and then one or more of the digits 0 to 9. If it doesn't fit, it becomes as many of its first characters as fit, which may be none, then `…`, that space and the whole number. That goes for chapters and takes, and for a title that was shortened earlier.
-- Only the number at a title's end is kept. Digits anywhere else are cut like any other characters, even after a `…` that I wrote.
 - The format is ICY, with the escapes in README.md. `respace` adds them to other programs' titles too. A `;` that begins a chapter isn't escaped, though it follows the label's opening quote.
 - A stream keeps only where its labels appear, and not its cues' own positions.
 - The first block comes after a whole interval, so a cue at 0 is one interval late. Audio that ends on a whole interval is followed by a block. Audio is never padded to make one.

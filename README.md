@@ -44,7 +44,7 @@ cue at  label at           late by  result     cue
 | shown | It's in the first block at or after its position. |
 | shortened | The same, but cut to fit `--label-bytes`, with `…` where it's cut. A number at its end stays. The take is cut before the chapter. |
 | too close | A later cue replaces it before that block. A chapter replaces both titles, and a take only a take. |
-| without room | It's a take, and the chapter fills the label. |
+| without room | It's a take, and beside the chapter nothing but `…` would be left of it. |
 | unchanged | The player already shows that label, perhaps because two titles shorten alike. |
 | after last block | The audio ends before the next block. |
 | outside excerpt | It's neither inside the excerpt nor carried into it. |
@@ -61,7 +61,17 @@ If a title that ends in a space and digits doesn't fit, the number stays, and th
 | `The Adventure of the Speckled Band, Part 10` | `The Adventure of the Speckl… 10` |
 | `The Adventure of the Speckled Band, Part II` | `The Adventure of the Speckled …` |
 
-If there's room for nothing else, it's just `… 10`. If even that doesn't fit, the title is cut like one with no number, except that a number which already follows a `…` is left out whole.
+If there's room for nothing else, it's just `… 10`. If even that doesn't fit, the title is cut like one with no number, so `Pickup 123` in six bytes is `Pic…`.
+
+A title is never cut between two of the digits 0 to 9, wherever they are in it. It keeps as many of its first characters as fit without that. Only digits make a number, so `1,000` counts as two numbers. With `--label-bytes 32`:
+
+| Title | The player shows |
+|-|-|
+| `The Chapter 123: Silver Blaze` | `The Chapter …` |
+| `The Chapter 12: Silver Blaze` | `The Chapter 12…` |
+| `A long road 1,000 miles` | `A long road 1,…` |
+
+If only `…` is left, a chapter shows that, and a take is "without room".
 
 ## Excerpts
 
@@ -118,8 +128,9 @@ The proofs say what a command has written if it succeeds. They begin once the op
 **Proved of labels and cues:**
 - Every label fits `--label-bytes`. One that already fits is left whole, and so is a chapter that fits by itself. A take is dropped only if the chapter is cut, or if it doesn't fit and cutting it would leave just `…`.
 - The number at a title's end is shown whole whenever `…`, a space and that number fit. A take has only the room that the whole chapter title leaves.
-- If a title is shown with a number at its very end, that number is its own, with every digit. Digits just before a `…` may be only part of a number, as in `Take 1…` for `Take 123456`.
-- A shortened title is as many of its first characters as fit, then `…`, and its number if that has room. "Long titles" gives the one exception. The proof takes the unicode library's word for where a character starts, so keeping accents and emoji whole is only tested.
+- If a title is shown with a number at its very end, that number is its own, with every digit.
+- A title is never cut between two of the digits 0 to 9.
+- A shortened title is as many of its first characters as fit without such a cut, then `…`, and the number at its end if that has room. The proof takes the unicode library's word for where a character starts, so keeping accents and emoji whole is only tested.
 - A label reads back with the same chapter and take, whole or shortened, for any titles that a cue list can give. What's made of another program's labels, and which blocks count as labels at all, is otherwise only tested.
 - Each cue that's read is placed once: a byte position as it is, and a time with the tag's length added. They come out in the order of those positions, with chapters first at a tie. That every line's cue is read is only tested.
 - A time, once it's read, is never placed early, counted from the tag's end at the `--bitrate` that you give. Nothing checks that rate against the audio. That it goes to the very first byte that isn't early is proved of the arithmetic, but only tested of the commands.

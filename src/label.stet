@@ -142,24 +142,29 @@ fn shorten(title: Str, room: Size) -> Text {
   claim escaped_size(result) <= room or (room < 3 and result == "…")
 
   if escaping.fitting_size(title, room) == title.size { return title }
-  (words, number) = split_number(title)
+  number = last_number(title)
   ending = ellipsis + if ellipsis.size + number.size <= room { number } else { "" }
-  var size = escaping.fitting_size(title, max(room - ending.size, 0))
+  size = escaping.fitting_size(title, max(room - ending.size, 0))
 
-  // After an earlier ellipsis, a number's first digits would pass for all of it.
-  if not number.is_empty() and words.ends_with(ellipsis) { size = min(size, words.size + 1) }
-  end = unicode.grapheme_start(title, size)
+  // A number's first digits would pass for all of it.
+  var end = unicode.grapheme_start(title, size)
+  while 0 < end < title.size and title[end - 1].is_digit() and title[end].is_digit() {
+    invariant last_cut(title, size)
+      == if splits_number(title, end) { last_cut(title, end - 1) } else { end }
+
+    end = unicode.grapheme_start(title, end - 1)
+  }
+
   proof cut_fits(title, room)
   title[..end] + ending
 }
 
-// Splits "Part 12" into "Part" and " 12". The second is empty if the title doesn't end in a number.
-fn split_number(title: Str) -> (Str, Str) {
-  claim result.1.bytes == number_of(title)
-  claim result.0.bytes == title.bytes[..title.size - result.1.size]
+// The " 12" of "Part 12". It's empty if the title doesn't end in a number.
+fn last_number(title: Str) -> Str {
+  claim result.bytes == number_of(title)
 
-  at = title.bytes.find_last_where(byte => not byte.is_digit()) else return (title, "")
-  if title[at] == ' ' and at + 1 < title.size { (title[..at], title[at..]) } else { (title, "") }
+  at = title.bytes.find_last_where(byte => not byte.is_digit()) else return ""
+  if title[at] == ' ' and at + 1 < title.size { title[at..] } else { "" }
 }
 
 // What a run of cues makes of this label. A chapter clears the take, and a take keeps the chapter.
