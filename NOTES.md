@@ -17,6 +17,7 @@ None.
 11. A label that fits is sent whole.
 12. The number that's shown after a `…` is the title's own, with every digit.
 13. Shortening never shows some of a number's digits without the rest.
+14. A pipe gets my stream as promptly by `-o` as by `>`.
 
 ## Other rules
 - Cues may be listed in any order, and play in the order of their final positions, with the tag's length added to each time. At one position, chapters come before takes, and otherwise the later line wins.
@@ -39,7 +40,8 @@ None.
 - In another program's label, the first bare `|` is taken to separate a chapter from a take. A bare `';` is part of the title, unless the label ends there or another field, such as `StreamUrl='`, begins.
 - A command refuses to write its result to a file that it reads, whether that's named or redirected. It can't see a file behind a pipe, and a shell's `>` empties one before the command starts.
 - A file is read as far as it went when it was opened. To follow a recording that's still growing, pipe it in.
-- Standard output may hold part of the result after a failure.
+- A terminal that's given as `-o` is treated like a pipe. After a failure, either has got what standard output would have, which may be part of the result.
+- If the reader of an `-o` pipe goes away, the exit code is 2. For standard output, even as `-o /dev/stdout`, it's 141.
 - The report shows a title's tabs and text-direction overrides as `�`. The stream keeps them.
 - A report that can't be written gives exit code 2, though the result is complete by then.
 - A chapter or take that a cue at an excerpt's very start replaces isn't carried, so it's "outside excerpt" and not "too close". A take with no chapter before it is carried by itself.

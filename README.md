@@ -20,7 +20,7 @@ titleweave extract small.icy                  # prints a cue list
 titleweave strip small.icy | cmp - book.mp3   # the same audio
 ```
 
-Audio and streams are handled as they arrive, and may be `-` for standard input. Without `-o`, the result goes to standard output. Times need `--bitrate`, and assume that it's constant. For a variable rate, give byte positions.
+Audio and streams are handled as they arrive, and may be `-` for standard input. Without `-o`, the result goes to standard output. With it, an ordinary file is saved whole or not at all, and a pipe, such as a named one or `>(command)`, gets what's ready before the command waits for more input. Times need `--bitrate`, and assume that it's constant. For a variable rate, give byte positions.
 
 If the audio begins with an ID3v2 tag, as an MP3 with cover art does, times count from the end of that tag. Byte positions, the interval and the report's positions count from the file's first byte, and the tag is woven like any other audio. Only that one tag is skipped. A second tag, or any other kind of header, counts as playing time, and so makes timed labels early.
 
@@ -135,7 +135,7 @@ The proofs say what a command has written if it succeeds. They begin once the op
 - Each cue that's read is placed once: a byte position as it is, and a time with the tag's length added. They come out in the order of those positions, with chapters first at a tie. That every line's cue is read is only tested.
 - A time, once it's read, is never placed early, counted from the tag's end at the `--bitrate` that you give. Nothing checks that rate against the audio. That it goes to the very first byte that isn't early is proved of the arithmetic, but only tested of the commands.
 
-**Checked by the compiler:** no command writes a file except by one library call, which saves all of an ordinary file or nothing. A pipe may get part of a result.
+**Proved of the output:** a command writes only by a library call that saves all of an ordinary file or nothing, unless it has just found that `--out` isn't an ordinary file. A pipe may get part of a result.
 
 **Checked on every call:** that cues reach the weaver in order and in time for their blocks, and that the title for `--chapter` is still there once the cues are placed. If not, the program would panic.
 
@@ -146,7 +146,8 @@ The proofs say what a command has written if it succeeds. They begin once the op
 - Reading `--from` and `--to`, and which excerpts are refused.
 - That a command waits for nothing past an excerpt's end. That its memory doesn't grow with the audio it skips was only measured by hand.
 - The report's text: its first line for an excerpt, its rows, its lateness and its summary.
-- That `send` in src/transfer.stet, which keeps the proofs' record of the output, really writes it.
+- That `send` in src/transfer.stet, which keeps the proofs' record of the output, really writes it, and that src/output.stet passes it all on.
+- That a pipe gets the result as promptly by `-o` as by `>`.
 - That a crash, a failing disk or a damaged stream leaves any command's `--out` file either as it was or complete.
 - That no command writes its result to a file that it reads, and that a lost report is an error.
 - That the commands succeed on good input, and never hang or panic.

@@ -8,6 +8,7 @@ import ./excerpt { Extent }
 import ./framing { Interval }
 import ./greeting { Greeting }
 import ./label { Capacity }
+import ./output
 import ./report
 import ./schedule { Outcome }
 import ./stream
@@ -58,8 +59,8 @@ Weave is cli.Cli {
   out as "-o --out FILE"
 }
 
-// No command writes a file except by the one call that saves all of it or nothing.
-claim never uses files except [files.read, io.save_or_print]
+// No command writes a file except by the one call that saves all of an ordinary one or nothing.
+claim never uses files except [files.read, output.write_to]
 
 fn weave(audio: Path?, cue_list: Path, options: Weave) {
   out = options.out?.path()
@@ -76,8 +77,9 @@ fn weave(audio: Path?, cue_list: Path, options: Weave) {
   }
 
   var input = io.reader_or_stdin(audio), outcomes = List<Outcome>(), extent: Extent? = none
-  io.save_or_print(out, write => {
-    write(Greeting(options.interval, options.bitrate).encode())
+  output.write_to(out, write => {
+    write(:bytes(Greeting(options.interval, options.bitrate).encode()))
+    write(:pause)
     woven =
       transfer.weave(edit input, entries, request, options.interval, options.label_bytes, write)
     (outcomes, extent) = (woven.outcomes, woven.extent)
@@ -90,14 +92,14 @@ fn extract(source: Path?, out: Path?) {
   refuse_overwrite(source, out)
   var input = io.reader_or_stdin(source)
   interval = stream.read_greeting(edit input).interval
-  io.save_or_print(out, write => { _ = transfer.extract(edit input, interval, write) })
+  output.write_to(out, write => { _ = transfer.extract(edit input, interval, write) })
 }
 
 fn strip(source: Path?, out: Path?) {
   refuse_overwrite(source, out)
   var input = io.reader_or_stdin(source)
   interval = stream.read_greeting(edit input).interval
-  io.save_or_print(out, write => { _ = transfer.strip(edit input, interval, write) })
+  output.write_to(out, write => { _ = transfer.strip(edit input, interval, write) })
 }
 
 fn respace(source: Path?, options: Respace) {
@@ -107,8 +109,9 @@ fn respace(source: Path?, options: Respace) {
   received = stream.read_greeting(edit input)
   request = excerpt.between(options.from, options.to, received.rate())
   var outcomes = List<Outcome>(), extent: Extent? = none
-  io.save_or_print(out, write => {
-    write(Greeting { ..received, interval: options.interval }.encode())
+  output.write_to(out, write => {
+    write(:bytes(Greeting { ..received, interval: options.interval }.encode()))
+    write(:pause)
     woven = transfer.respace(
       edit input,
       request,

@@ -8,8 +8,8 @@ import ./framing { Interval, Notice, Splitter, audio_in, notices_in, room_after 
 import ./greeting { Greeting }
 import ./label { Label, asked_for }
 
-// A cue's position is where its label appears.
-pub type Part = audio([u8]) | cue(Cue)
+// A cue's position is where its label appears. A `pause` comes before a wait for more input.
+pub type Part = audio([u8]) | cue(Cue) | pause
 
 // Each case holds the number of audio bytes before the block.
 pub type Damage = cut_short(Size) | not_a_label(Size)
@@ -164,6 +164,7 @@ pub fn each_part<E>(
 
     spec room = splitter.room
     piece = splitter.next(input.buffered(), end.map(at => at - position)) else {
+      handle(:pause)
       wanted = input.buffered().size + 1
       if input.fill(wanted) >= wanted { continue }
       proof cut_block_is_damage(passed.audio, taken, interval, input.buffered(), end)
@@ -211,6 +212,7 @@ pub fn each_part<E>(
 
     spec taken = taken + bytes
     input.skip(piece.size)
+    if input.buffered().is_empty() { handle(:pause) }
   }
 
   prove every contents: List<u8> {
@@ -222,7 +224,7 @@ pub fn each_part<E>(
   passed
 }
 
-// Every call of `handle` is made here, so that `passed` is a true record of them.
+// All audio and cues go to `handle` from here, so that `passed` is a true record of them.
 fn pass_on<E>(part: Part, handle: fn(Part) fails E, edit passed: ProofOnly<Passed>) {
   // A cue comes right after the audio that precedes it.
   proved require if part is :cue(cue) { cue.at == passed.audio.size }
@@ -232,6 +234,7 @@ fn pass_on<E>(part: Part, handle: fn(Part) fails E, edit passed: ProofOnly<Passe
     match part {
       :audio(bytes) => Passed { ..passed, audio: passed.audio + bytes }
       :cue(cue) => Passed { ..passed, cues: passed.cues + [cue] }
+      :pause => passed
     }
   )
 }

@@ -14,6 +14,7 @@ fn read_until(stream: Str, end: Size?) -> Text {
     seen += match part {
       :audio(bytes) => bytes.utf8_lossy()
       :cue(cue) => "[{cue.title}]"
+      :pause => ""
     }
   })
 

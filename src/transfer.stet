@@ -5,6 +5,7 @@ import ./cues { Cue, Entry }
 import ./excerpt { Extent, Request }
 import ./framing { Interval, audio_in, notices_in }
 import ./label { Capacity }
+import ./output { Step }
 import ./plan { Plan }
 import ./schedule { Outcome }
 import ./span { Cutter, Span }
@@ -24,7 +25,7 @@ pub fn weave(
   request: Request,
   interval: Interval,
   capacity: Capacity,
-  write: fn([u8]) fails io.Error,
+  write: fn(Step) fails io.Error,
 ) -> Woven {
   spec start = (old input).position()
 
@@ -63,6 +64,7 @@ pub fn weave(
 
     send(weaver.weave(cutter.cut(input.buffered())), write, edit sent)
     input.skip(input.buffered().size)
+    write(:pause)
   }
 
   prove every contents: List<u8> {
@@ -77,7 +79,7 @@ pub fn weave(
 pub fn extract(
   edit input: io.Reader,
   interval: Interval,
-  write: fn([u8]) fails io.Error,
+  write: fn(Step) fails io.Error,
 ) -> Extracted {
   claim never uses files except [files.read, write]
   claim if succeeds {
@@ -93,12 +95,13 @@ pub fn extract(
   var sent: Sent = proof_only([])
   passed = stream.each_part(edit input, interval, none, part => {
     if part is :cue(cue) { send(cue.line(), write, edit sent) }
+    if part is :pause { write(:pause) }
   })
 
   Extracted { cues: proof_only(passed.cues), sent }
 }
 
-pub fn strip(edit input: io.Reader, interval: Interval, write: fn([u8]) fails io.Error) -> Sent {
+pub fn strip(edit input: io.Reader, interval: Interval, write: fn(Step) fails io.Error) -> Sent {
   claim never uses files except [files.read, write]
   claim every contents: List<u8> {
     if succeeds and is_reading(old input, contents) {
@@ -109,6 +112,7 @@ pub fn strip(edit input: io.Reader, interval: Interval, write: fn([u8]) fails io
   var sent: Sent = proof_only([])
   passed = stream.each_part(edit input, interval, none, part => {
     if part is :audio(bytes) { send(bytes, write, edit sent) }
+    if part is :pause { write(:pause) }
   })
 
   prove sent == passed.audio
@@ -122,7 +126,7 @@ pub fn respace(
   from: Interval,
   to: Interval,
   capacity: Capacity,
-  write: fn([u8]) fails io.Error,
+  write: fn(Step) fails io.Error,
 ) -> Woven {
   claim never uses files except [files.read, write]
 
@@ -152,6 +156,7 @@ pub fn respace(
     match part {
       :audio(bytes) => send(weaver.weave(cutter.cut(bytes)), write, edit sent)
       :cue(cue) => weaver.add_cue(cue)
+      :pause => write(:pause)
     }
   })
 
@@ -161,9 +166,9 @@ pub fn respace(
   Woven { outcomes: weaver.outcomes(), extent, span: proof_only(span), sent }
 }
 
-// Every call of `write` is made here, so that `sent` is a true record of them.
-fn send(bytes: [u8], write: fn([u8]) fails io.Error, edit sent: Sent) {
-  write(bytes)
+// All bytes go to `write` from here, so that `sent` is a true record of them.
+fn send(bytes: [u8], write: fn(Step) fails io.Error, edit sent: Sent) {
+  write(:bytes(bytes))
   sent = proof_only(sent + bytes)
 }
 

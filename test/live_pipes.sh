@@ -81,3 +81,13 @@ done
 
 wait
 [ ! -e failures ]
+
+# If the player goes away, that's an error, unless the pipe was named as standard output.
+for ending in 'link 2' '/dev/stdout 141' '/dev/fd/1 141'; do
+  {
+    status=0
+    "$PROGRAM" weave - cues -o "${ending% *}" < /dev/zero 2> report || status=$?
+    echo "$status" > status
+  } | head -c 1 > /dev/null
+  [ "$(cat status)" = "${ending#* }" ] || { echo "wanted $ending, got $(cat status)"; exit 1; }
+done
