@@ -1047,3 +1047,19 @@ test "respace cuts no title inside a number" with scenarios {
         + "yz0123456789ABCDEFGHIJKL{block("Tears | Line …")}"
   })
 }
+
+test "a comment can't hide cues behind a line separator, but a title may hold one" with scenarios {
+  with_book(() => {
+    write_file("cues", "# Alice, second proof\u{2028}0 chapter One\u{2028}20 take Take 1\u{2028}")
+    expect run_command("weave book cues --interval 16")
+      == refusal(1, "line 1 of the cue list: it's a comment with a line or paragraph separator")
+
+    write_file("cues", "# A comment\n0 chapter One\u{2028}Two\u{2029}Three\n")
+    ended = run_command("weave book cues --interval 16")
+    expect ended.exit_code == 0 and ended.stderr.contains("1 of 1 cue shown")
+    expect ended.stdout
+      == "ICY 200 OK\r\nicy-metaint: 16\r\n\r\n"
+        + "abcdefghijklmnop{block("One\u{2028}Two\u{2029}Three")}"
+        + "qrstuvwxyz012345\u{0}6789ABCDEFGHIJKL\u{0}"
+  })
+}
