@@ -1,3 +1,4 @@
+import unicode
 import ./samples { Glyph, chapter, note, title_of }
 
 fn cues_in(list: [u8], rate: Bitrate? = none, tag_length: Size = 0) -> List<Cue> {
@@ -79,6 +80,29 @@ test "a list with odd line endings is read in full or refused" (lines: List<(Kin
   }
 
   expect found == expected
+}
+
+// Whatever ends a line anywhere is in one of these three of Unicode's categories.
+test "a comment is refused exactly if it holds a character that might end a line" {
+  var wrong = List<Int>()
+  for code in 0..=0x10ffff {
+    c = Char.of(u32(code)) else continue
+    if c is '\t' | '\n' { continue }
+    might_end = unicode.category(c) is :control | :line_separator | :paragraph_separator
+    if is_refused_in_comment(c) != might_end { wrong.push(code) }
+  }
+
+  expect wrong == []
+}
+
+// The comment is in Latin-1 up to the character, which mustn't hide it.
+fn is_refused_in_comment(c: Char) -> Bool {
+  _ = parse(concat(["\n# Caf", [0xe9], "{c}0 chapter A"])) catch refusal {
+    expect refusal.line_number == 2
+    return true
+  }
+
+  false
 }
 
 test "a comment needn't be UTF-8" {
