@@ -26,8 +26,8 @@ None.
 - The size bytes hold seven bits each, the most significant first. The tag's length is that size plus 10, and 10 more if the version is 4 and the flags have the bit of value 16.
 - If the tag claims more than the audio holds, timed cues are "after last block". A position past 2^56 is refused as too large, even if it's the tag that takes it there.
 - `weave` checks the cue list before it opens the audio. It sends its greeting at once, but no audio until it has ten bytes or the audio ends.
-- A cue list's lines end in LF or CR LF. A comment that holds a lone CR, or any control character but a tab, is refused, since it could be hiding cues.
-- A title loses the spaces and tabs at its ends. It may hold a tab, but no other control character. An empty title clears the chapter or the take.
+- A cue list's lines end in LF or CR LF. A comment that holds a lone CR, U+2028, U+2029 or any control character but a tab, is refused, since it could be hiding cues.
+- A title loses the spaces and tabs at its ends. It may hold a tab, but no other control character. It may hold U+2028 or U+2029, so a cue whose line ends in one has the following lines in its title. An empty title clears the chapter or the take.
 - Crowded cues don't queue. Of two chapters between the same two blocks, the later is shown and the earlier is too close.
 - A chapter clears the take, and shares its label with a take that follows it.
 - A title ends in a number if it ends with an ordinary space and then one or more of the digits 0 to 9. If it doesn't fit, it becomes as many of its first characters as fit, which may be none, then `…`, that space and the whole number. That goes for chapters and takes, and for a title that was shortened earlier.

@@ -34,6 +34,7 @@ pub data Entry { line_number: Int, position: Position, kind: Kind, title: Text }
 pub table Problem   | message: LogLine {
   not_utf8          | "it isn't UTF-8"
   control_character | "it has a control character"
+  line_separator    | "it's a comment with a line or paragraph separator"
   bad_position      | "expected a byte position such as 48000, or a time such as 1:02:03.5"
   too_far           | "the position is too large"
   no_bitrate        | "a time needs --bitrate"
@@ -58,9 +59,13 @@ pub fn parse(list: [u8], rate: Bitrate? = none) -> List<Entry> {
     line = bytes.trim()
     if line.is_empty() { continue }
     if line.starts_with("#") {
-      // A control character may be another system's line ending, with cues after it.
+      // Any of these may be another system's line ending, with cues after it.
       if has_control_character(line.utf8_lossy()) {
         fail BadCue { line_number, problem: :control_character }
+      }
+
+      if line.contains("\u{2028}") or line.contains("\u{2029}") {
+        fail BadCue { line_number, problem: :line_separator }
       }
 
       continue
