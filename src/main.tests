@@ -1063,3 +1063,14 @@ test "a comment can't hide cues behind a line separator, but a title may hold on
         + "qrstuvwxyz012345\u{0}6789ABCDEFGHIJKL\u{0}"
   })
 }
+
+test "the cue list can't be the audio too" with scenarios {
+  message = "the audio and the cue list are the same file or pipe"
+  with_tool(() => {
+    for names in ["cues cues", "cues ./cues", "cues cues -o woven"] {
+      refused = run_command("weave {names}")
+      expect refused.exit_code == 2 and refused.stdout == "" and refused.stderr.contains(message)
+      expect read_file("woven") == woven
+    }
+  })
+}
