@@ -39,6 +39,7 @@ None.
 - A block that isn't a UTF-8 `StreamTitle` stops every command, even `strip`, since it's the only sign that bytes were lost. That includes a Latin-1 label, and a block before an excerpt's start. Fields after the title, such as `StreamUrl`, are dropped.
 - In another program's label, the first bare `|` is taken to separate a chapter from a take. A bare `';` is part of the title, unless the label ends there or another field, such as `StreamUrl='`, begins.
 - A command refuses to write its result to a file that it reads, whether that's named or redirected. It can't see a file behind a pipe, and a shell's `>` empties one before the command starts.
+- `weave` refuses audio and a cue list that are the same file, pipe or device, even a terminal or /dev/null. It can't see a file behind a pipe there either.
 - A file is read as far as it went when it was opened. To follow a recording that's still growing, pipe it in.
 - A terminal that's given as `-o` is treated like a pipe. After a failure, either has got what standard output would have, which may be part of the result.
 - If the reader of an `-o` pipe goes away, the exit code is 2. For standard output, even as `-o /dev/stdout`, it's 141.

@@ -24,7 +24,7 @@ Audio and streams are handled as they arrive, and may be `-` for standard input.
 
 If the audio begins with an ID3v2 tag, as an MP3 with cover art does, times count from the end of that tag. Byte positions, the interval and the report's positions count from the file's first byte, and the tag is woven like any other audio. Only that one tag is skipped. A second tag, or any other kind of header, counts as playing time, and so makes timed labels early.
 
-The exit code is 1 for a bad cue list or stream, and 2 for a bad option, an excerpt that's refused, or a file that can't be read or written. A cue that can't be shown isn't an error.
+The exit code is 1 for a bad cue list or stream, and 2 for a bad option, an excerpt that's refused, audio and a cue list that are the same file or pipe, or a file that can't be read or written. A cue that can't be shown isn't an error.
 
 ## The report
 
@@ -149,5 +149,5 @@ The proofs say what a command has written if it succeeds. They begin once the op
 - That `send` in src/transfer.stet, which keeps the proofs' record of the output, really writes it, and that src/output.stet passes it all on.
 - That a pipe gets the result as promptly by `-o` as by `>`.
 - That a crash, a failing disk or a damaged stream leaves any command's `--out` file either as it was or complete.
-- That no command writes its result to a file that it reads, and that a lost report is an error.
+- That no command writes its result to a file that it reads, that `weave` doesn't take one file or pipe as both its inputs, and that a lost report is an error.
 - That the commands succeed on good input, and never hang or panic.

@@ -66,6 +66,10 @@ fn weave(audio: Path?, cue_list: Path, options: Weave) {
   out = options.out?.path()
   refuse_overwrite(audio, out)
   refuse_overwrite(cue_list, out)
+  if io.is_same_file(audio else "/dev/stdin", cue_list) {
+    fail cli.invalid("titleweave", "the audio and the cue list are the same file or pipe")
+  }
+
   if options.chapter is not none and (options.from is not none or options.to is not none) {
     fail cli.invalid("titleweave", "--chapter can't go with --from or --to")
   }
