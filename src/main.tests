@@ -1074,3 +1074,18 @@ test "the cue list can't be the audio too" with scenarios {
     }
   })
 }
+
+const greeting_too_long = "the stream's greeting is too long, at more than 16,384 bytes"
+const new_greeting_too_long = "the new greeting would be too long, at more than 16,384 bytes"
+
+test "a greeting may have 16,384 bytes, and no more" with scenarios {
+  start = "ICY 200 OK\r\nicy-metaint: 8\r\nicy-name: {"a".repeat(16_342)}"
+  rest = "\r\n\r\nabcdefgh\u{0}ijk"
+  with_tool(() => {
+    expect run_command("strip -", input: start + rest) == CommandResult { stdout: "abcdefghijk" }
+    expect run_command("strip -", input: start + "a" + rest) == refusal(1, greeting_too_long)
+    expect run_command("respace - --interval 9", input: start + rest).exit_code == 0
+    expect run_command("respace - --interval 10", input: start + rest)
+      == refusal(1, new_greeting_too_long)
+  })
+}
