@@ -29,6 +29,8 @@ pub fn Greeting.new(interval: Interval, rate: Bitrate?) -> Greeting {
 }
 
 pub fn Greeting.encode(self) -> List<u8> {
+  claim if succeeds { result.size <= 16_384 }
+
   concat([@other_lines.join("\r\n"), "\r\n{interval_header}: {@interval}\r\n\r\n"])
 }
 

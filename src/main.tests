@@ -1089,3 +1089,63 @@ test "a greeting may have 16,384 bytes, and no more" with scenarios {
       == refusal(1, new_greeting_too_long)
   })
 }
+
+// Headers that come to exactly `size` bytes. They repeat the drawn lines, and a last one is as long
+// as it takes.
+fn headers_of(size: Int, lines: [(u8, Bool)], repeats: u8) -> Text {
+  var headers = ""
+  for _ in 0..repeats {
+    for (length, has_cr) in lines {
+      line = "x:{"a".repeat(length)}{if has_cr { "\r\n" } else { "\n" }}"
+      if headers.size + line.size + 4 <= size { headers += line }
+    }
+  }
+
+  headers + "y:{"a".repeat(size - headers.size - 4)}\r\n"
+}
+
+table Reading | command: Str {
+  strip       | "strip"
+  extract     | "extract"
+  respace     | "respace --interval 8"
+}
+
+test "a greeting of any shape is refused at its 16,385th byte, though the pipe stays open" (
+  reading: Reading,
+  lines: List<(u8, Bool)>,
+  repeats: u8,
+  has_cr: Bool,
+  excess: SmallInterval,
+) with scenarios {
+  (start, end) = ("ICY 200 OK\nicy-metaint:8\n", if has_cr { "\r\n" } else { "\n" })
+  input = start + headers_of(16_384 + excess - start.size - end.size, lines, repeats) + end
+  with_tool(() => {
+    process = start_command("{reading.command} -")
+    process.type_text(input[..16_385])
+    expect process.wait_for_exit(1m) == 1 and process.stdout() == ""
+    expect process.stderr() == refusal(1, greeting_too_long).stderr
+  })
+}
+
+test "a greeting that's within the limit is read, and respace writes none that isn't" (
+  lines: List<(u8, Bool)>,
+  repeats: u8,
+  has_cr: Bool,
+  spare: SmallPosition,
+) with scenarios {
+  end = if has_cr { "\r\n" } else { "\n" }
+  start = "ICY 200 OK\r\nicy-metaint: 8\r\n"
+  headers = headers_of(16_384 - spare - start.size - end.size, lines, repeats)
+  input = "{start}{headers}{end}abc"
+  wanted = "ICY 200 OK\r\n{headers.lines().join("\r\n")}\r\nicy-metaint: 1000\r\n\r\n"
+  with_tool(() => {
+    expect run_command("strip -", input: input) == CommandResult { stdout: "abc" }
+    expect run_command("extract -", input: input) == CommandResult {}
+    ended = run_command("respace - --interval 1000", input: input)
+    if wanted.size <= 16_384 {
+      expect ended.exit_code == 0 and ended.stdout == wanted + "abc"
+    } else {
+      expect ended == refusal(1, new_greeting_too_long)
+    }
+  })
+}
