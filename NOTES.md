@@ -35,7 +35,7 @@ None.
 - A stream keeps only where its labels appear, and not its cues' own positions.
 - The first block comes after a whole interval, so a cue at 0 is one interval late. Audio that ends on a whole interval is followed by a block. Audio is never padded to make one.
 - A stream has no length or checksum, and `Content-Length` isn't checked. One that's read may end anywhere but inside its greeting or a block.
-- A greeting begins with `ICY 200`, `HTTP/1.0 200` or `HTTP/1.1 200`, and has one `icy-metaint` and no `Transfer-Encoding`. `respace` keeps its other headers, apart from `Content-Length`.
+- A greeting begins with `ICY 200`, `HTTP/1.0 200` or `HTTP/1.1 200`, and has one `icy-metaint` and no `Transfer-Encoding`. `respace` keeps its other headers, apart from `Content-Length`. It ends each line with CR LF, so a greeting can outgrow the limit even at the same interval.
 - A block that isn't a UTF-8 `StreamTitle` stops every command, even `strip`, since it's the only sign that bytes were lost. That includes a Latin-1 label, and a block before an excerpt's start. Fields after the title, such as `StreamUrl`, are dropped.
 - In another program's label, the first bare `|` is taken to separate a chapter from a take. A bare `';` is part of the title, unless the label ends there or another field, such as `StreamUrl='`, begins.
 - A command refuses to write its result to a file that it reads, whether that's named or redirected. It can't see a file behind a pipe, and a shell's `>` empties one before the command starts.

@@ -101,7 +101,7 @@ An excerpt is refused if it has no audio, if a position can't be read or is too 
 
 ## The stream
 
-It's ICY (SHOUTcast) metadata. A greeting, `ICY 200 OK` with `icy-metaint: N`, ends at a blank line. After every N bytes of audio comes a block: a byte that counts 16-byte units, and then `StreamTitle='CHAPTER | TAKE';` in UTF-8, padded with zeros. A count of 0 means that nothing changed. In a title, a backslash goes before `\`, `|`, and a `;` that follows a `'`.
+It's ICY (SHOUTcast) metadata. A greeting, `ICY 200 OK` with `icy-metaint: N`, ends at a blank line, and has at most 16,384 bytes, counting that line. `strip`, `extract` and `respace` refuse a longer one without waiting for the rest, and `respace` also refuses to write one. After every N bytes of audio comes a block: a byte that counts 16-byte units, and then `StreamTitle='CHAPTER | TAKE';` in UTF-8, padded with zeros. A count of 0 means that nothing changed. In a title, a backslash goes before `\`, `|`, and a `;` that follows a `'`.
 
 Beware of what follows from this format:
 - **Other players show our backslashes,** since ICY has no escapes of its own. `respace` adds them to other programs' titles too, so `AC\DC` goes out as `AC\\DC`.
@@ -137,12 +137,12 @@ The proofs say what a command has written if it succeeds. They begin once the op
 
 **Proved of the output:** a command writes only by a library call that saves all of an ordinary file or nothing, unless it has just found that `--out` isn't an ordinary file. A pipe may get part of a result.
 
-**Checked on every call:** that cues reach the weaver in order and in time for their blocks, and that the title for `--chapter` is still there once the cues are placed. If not, the program would panic.
+**Checked on every call:** that cues reach the weaver in order and in time for their blocks, and that the title for `--chapter` is still there once the cues are placed. If not, the program would panic. That a greeting that's written has at most 16,384 bytes is checked too, and the command is refused if not.
 
 **Only tested:**
 - Reading cue lists and times, which includes reading back what `extract` wrote, and that the later line wins a tie.
 - Which audio begins with a tag, and how long that tag is.
-- Reading and writing greetings, and that each command gets the right options, files and interval.
+- Reading and writing greetings, the limit on one that's read, and that each command gets the right options, files and interval.
 - Reading `--from` and `--to`, and which excerpts are refused.
 - That a command waits for nothing past an excerpt's end. That its memory doesn't grow with the audio it skips was only measured by hand.
 - The report's text: its first line for an excerpt, its rows, its lateness and its summary.

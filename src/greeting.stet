@@ -5,12 +5,17 @@ import ./framing { Interval }
 const interval_header = "icy-metaint"
 const bitrate_header = "icy-br"
 
+// This counts the blank line at the end.
+pub const max_size = 16_384
+
 // `other_lines` are the status, and the headers that stay true when the interval changes.
 pub data Greeting { interval: Interval, other_lines: List<List<u8>> }
 
 pub table Problem | message: LogLine {
   missing         | "the stream doesn't begin with a greeting such as \"ICY 200 OK\""
   cut_short       | "the stream ends inside its greeting"
+  too_long        | "the stream's greeting is too long, at more than 16,384 bytes"
+  new_too_long    | "the new greeting would be too long, at more than 16,384 bytes"
   bad_interval    | "the greeting needs one icy-metaint header, of 1 or more"
   encoded         | "the greeting has a Transfer-Encoding, which isn't supported"
 }
@@ -31,7 +36,9 @@ pub fn Greeting.new(interval: Interval, rate: Bitrate?) -> Greeting {
 pub fn Greeting.encode(self) -> List<u8> {
   claim if succeeds { result.size <= 16_384 }
 
-  concat([@other_lines.join("\r\n"), "\r\n{interval_header}: {@interval}\r\n\r\n"])
+  bytes = concat([@other_lines.join("\r\n"), "\r\n{interval_header}: {@interval}\r\n\r\n"])
+  if bytes.size > max_size { fail Problem.new_too_long }
+  bytes
 }
 
 // `is_start` needs no more than this, so bare audio is refused without a search for a line's end.

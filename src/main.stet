@@ -112,9 +112,10 @@ fn respace(source: Path?, options: Respace) {
   var input = io.reader_or_stdin(source)
   received = stream.read_greeting(edit input)
   request = excerpt.between(options.from, options.to, received.rate())
+  new_greeting = Greeting { ..received, interval: options.interval }.encode()
   var outcomes = List<Outcome>(), extent: Extent? = none
   output.write_to(out, write => {
-    write(:bytes(Greeting { ..received, interval: options.interval }.encode()))
+    write(:bytes(new_greeting))
     write(:pause)
     woven = transfer.respace(
       edit input,

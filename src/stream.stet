@@ -23,12 +23,18 @@ pub Damage is Shown {
   }
 }
 
+// Reads the greeting at the very start of the input.
 pub fn read_greeting(edit input: io.Reader) -> Greeting {
   _ = input.fill(greeting.start_size)
   if not greeting.is_start(input.buffered()) { fail greeting.Problem.missing }
   var lines = List<List<u8>>()
   loop {
-    line = input.read_line() else fail greeting.Problem.cut_short
+    room = greeting.max_size - input.position()
+    found = input.read_line(room) catch io.Error { reason: :too_large, .. } {
+      fail greeting.Problem.too_long
+    }
+
+    line = found else fail greeting.Problem.cut_short
     if line.is_empty() { return greeting.parse(lines) }
     lines.push(line)
   }
