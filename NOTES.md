@@ -26,7 +26,7 @@ None.
 - The size bytes hold seven bits each, the most significant first. The tag's length is that size plus 10, and 10 more if the version is 4 and the flags have the bit of value 16.
 - If the tag claims more than the audio holds, timed cues are "after last block". A position past 2^56 is refused as too large, even if it's the tag that takes it there.
 - `weave` checks the cue list before it opens the audio. It sends its greeting at once, but no audio until it has ten bytes or the audio ends.
-- A cue list's lines end in LF or CR LF. A comment that holds a lone CR, U+2028, U+2029 or any control character but a tab, is refused, since it could be hiding cues.
+- A cue list's lines end in LF or CR LF. A comment that holds a lone CR, U+2028, U+2029 or any control character but a tab is refused, since it could be hiding cues.
 - A title loses the spaces and tabs at its ends. It may hold a tab, but no other control character. It may hold U+2028 or U+2029, so a cue whose line ends in one has the following lines in its title. An empty title clears the chapter or the take.
 - Crowded cues don't queue. Of two chapters between the same two blocks, the later is shown and the earlier is too close.
 - A chapter clears the take, and shares its label with a take that follows it.
@@ -46,7 +46,7 @@ None.
 - The report shows a title's tabs and text-direction overrides as `�`. The stream keeps them.
 - A report that can't be written gives exit code 2, though the result is complete by then.
 - A chapter or take that a cue at an excerpt's very start replaces isn't carried, so it's "outside excerpt" and not "too close". A take with no chapter before it is carried by itself.
-- Only an end that I asked for leaves cues out. With no `--to`, or one beyond the audio, a cue at or past the audio's end fares as in the whole stream: it's in the last block if that's at its very position, and otherwise "after last block". The same goes for the last chapter.
+- Only an end that I asked for leaves cues out. With no `--to`, or one beyond the audio, a cue that's at or past the audio's end, but before any `--to`, fares as in the whole stream: it's in the last block if that's at its very position, and otherwise "after last block". The same goes for the last chapter.
 - `--from 0` is an excerpt too, so its report has the first line, and it's refused if the audio is empty. `--from 0:00` leaves out the leading tag, and `--to 0:00` is the tag alone.
 - `--chapter` is refused if the next chapter cue is at the same position, since the excerpt has no audio.
 - An excerpt's positions and title are checked before any output. A refusal that depends on the audio or its tag comes after the greeting, which still goes at once.

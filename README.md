@@ -44,7 +44,7 @@ cue at  label at           late by  result     cue
 | shown | It's in the first block at or after its position. |
 | shortened | The same, but cut to fit `--label-bytes`, with `…` where it's cut. A number at its end stays. The take is cut before the chapter. |
 | too close | A later cue replaces it before that block. A chapter replaces both titles, and a take only a take. |
-| without room | It's a take, and beside the chapter nothing but `…` would be left of it. |
+| without room | It's a take, and the chapter is cut, or only `…` would be left of the take. |
 | unchanged | The player already shows that label, perhaps because two titles shorten alike. |
 | after last block | The audio ends before the next block. |
 | outside excerpt | It's neither inside the excerpt nor carried into it. |

@@ -7,7 +7,7 @@ pub type Fate =
   | shown(at: Size, is_shortened: Bool)
   | unchanged  // The player already shows the label that it leads to.
   | too_close  // A later cue replaces it before the next block.
-  | no_room    // It's a take, and nothing but an ellipsis would be left of it.
+  | no_room  // It's a take, and the chapter is cut, or only an ellipsis would be left of the take.
   | after_last_block
   | outside_excerpt  // It's neither inside the span nor carried into it.
 
