@@ -53,7 +53,7 @@ A stream only records where its labels appear. So `extract` lists those position
 
 ## Long titles
 
-If a title that ends in a space and digits doesn't fit, the number stays, and the words before it give way. That goes for chapters and takes, in `weave` and `respace`. With `--label-bytes 48`:
+If a title that ends in an ordinary space and digits doesn't fit, the number stays, and the words before it give way. That goes for chapters and takes, in `weave` and `respace`, even if the title was shortened before. With `--label-bytes 48`:
 
 | Title | The player shows |
 |-|-|
