@@ -1,6 +1,7 @@
 // These tests run the real main on a simulated machine.
 import tasks
 import ./samples { Glyph, title_of }
+import ./wire { block, greeting_for, rate_8 }
 import server/scenarios {
   CommandResult, check_all_or_nothing, check_concurrent, read_file, read_file_bytes, run_command,
   start_command, write_file,
@@ -10,8 +11,7 @@ const audio = "aaaabbbbccccdd"
 const cue_list = "0 chapter A\n9 take 1\n10 take 2\n"
 
 // The audio and the cues above, at an interval of 4.
-const woven = "ICY 200 OK\r\nicy-metaint: 4\r\n\r\n"
-  + "aaaa\u{1}StreamTitle='A';bbbb\u{0}cccc\u{2}StreamTitle='A | 2';{"\u{0}".repeat(12)}dd"
+const woven = greeting_for(4) + "aaaa{block("A")}bbbb\u{0}cccc{block("A | 2")}dd"
 
 fn with_tool(scene: fn()) {
   scenarios.run(
@@ -140,7 +140,7 @@ test "a stream that's damaged near its end leaves the output alone" with scenari
   command = each("extract", "strip", "respace --interval 50000")
 
   // There's enough audio that some of it is written before the damage is found.
-  start = "ICY 200 OK\nicy-metaint: 100000\n\n{"a".repeat(100_000)}\u{1}StreamTitle='A';"
+  start = "ICY 200 OK\nicy-metaint: 100000\n\n{"a".repeat(100_000)}{block("A")}"
   with_tool(() => {
     write_file("damaged", start + "b".repeat(100_000) + "\u{1}Stream")
     expect run_command("{command} damaged -o woven")
@@ -173,14 +173,7 @@ test "strip restores the audio, and extract lists the labels" with scenarios {
 
 test "a stream may arrive a byte at a time" with scenarios {
   with_tool(() => {
-    process = start_command("strip - -o new")
-    for byte in woven.bytes {
-      process.type_bytes([byte])
-      _ = tasks.sleep(10ms)
-    }
-
-    process.close_input()
-    expect process.wait_for_exit(1m) == 0 and read_file("new") == audio
+    expect run_slowly("strip - -o new", woven, 1).exit_code == 0 and read_file("new") == audio
   })
 }
 
@@ -221,15 +214,8 @@ test "respace keeps another server's greeting, even if it arrives a byte at a ti
     + "Content-Length: 36\r\nicy-metaint:2\r\n\r\n"
     + "ab\u{2}StreamTitle='A';StreamUrl='ab';\u{0}c"
   with_tool(() => {
-    process = start_command("respace - --interval 3 -o new")
-    for byte in received.bytes {
-      process.type_bytes([byte])
-      _ = tasks.sleep(10ms)
-    }
-
-    process.close_input()
-    expect process.wait_for_exit(1m) == 0
-    expect read_file("new") == start + "icy-metaint: 3\r\n\r\nabc\u{1}StreamTitle='A';"
+    expect run_slowly("respace - --interval 3 -o new", received, 1).exit_code == 0
+    expect read_file("new") == start + "icy-metaint: 3\r\n\r\nabc{block("A")}"
   })
 }
 
@@ -294,8 +280,7 @@ test "a player that follows the stream shows what the cue list asks for" (
   with_tool(() => {
     recording.weave(interval, capacity)
     whole = read_file_bytes("woven") else panic("weave wrote no file")
-    var rest = whole.strip_prefix("ICY 200 OK\r\nicy-metaint: {interval}\r\n\r\n")
-      else panic("the greeting is wrong")
+    var rest = whole.strip_prefix(greeting_for(interval)) else panic("the greeting is wrong")
     var showing = label.Label {}
     for i, byte in recording.sound {
       expect rest[0] == byte
@@ -339,7 +324,7 @@ test "respace moves each label to the next block, and reports what that costs" w
         12         -              -  after last block  take 2
     1 of 2 cues shown, 1 after last block, at most 4 B (0.004 s) late\n
     """
-  stdout = "ICY 200 OK\r\nicy-br: 8\r\nicy-metaint: 8\r\n\r\naaaabbbb\u{1}StreamTitle='A';ccccdd"
+  stdout = greeting_for(8, rate_8) + "aaaabbbb{block("A")}ccccdd"
   with_tool(() => {
     _ = output_of("weave audio cues --interval 4 --bitrate 8")
     expect run_command("respace new --interval 8") == CommandResult { stdout, stderr }
@@ -390,11 +375,11 @@ const speech = "abcdefghijklmnopqrstuvwxyz012345"
 
 // Expects exactly these titles at these positions, at 8 kbit/s, and returns the report.
 fn expect_labels(sound: Str, list: Str, interval: Int, labels: [(Int, Str)]) -> Text {
-  var expected = concat(["ICY 200 OK\r\nicy-br: 8\r\nicy-metaint: {interval}\r\n\r\n"])
+  var expected = concat([greeting_for(interval, rate_8)])
   for i, byte in sound.bytes {
     expected.push(byte)
     if labels.first_where(((at, _)) => at == i + 1) is some((_, title)) {
-      expected += concat([[2], "StreamTitle='{title}';".pad_end(32, '\u{0}')])
+      expected.extend(block(title))
     } else if (i + 1) % interval == 0 {
       expected.push(0)
     }
@@ -554,13 +539,8 @@ fn with_book(scene: fn()) {
   })
 }
 
-// A block of two units, for a title that needs no escapes.
-fn block(title: Str) -> Text {
-  "\u{2}StreamTitle='{title}';{"\u{0}".repeat(17 - title.size)}"
-}
-
 test "weave sends an excerpt, with the chapter and take that are in force" with scenarios {
-  stdout = "ICY 200 OK\r\nicy-metaint: 8\r\n\r\n"
+  stdout = greeting_for(8)
     + "klmnopqr{block("One | Take 2")}stuvwxyz{block("Two")}01234567{block("Two | Pickup")}"
   stderr = """
     excerpt from 10 to 34
@@ -589,8 +569,7 @@ test "an excerpt's times count from the tag's end, and may go beyond the audio" 
     )
     expect ended.exit_code == 0 and ended.stderr.starts_with("excerpt from 46 to 64\n")
     expect ended.stdout
-      == "ICY 200 OK\r\nicy-br: 8\r\nicy-metaint: 8\r\n\r\n"
-        + "456789AB{block("One | Take 2")}CDEFGHIJ{block("Two")}KL"
+      == greeting_for(8, rate_8) + "456789AB{block("One | Take 2")}CDEFGHIJ{block("Two")}KL"
   })
 }
 
@@ -601,8 +580,7 @@ test "carried cues are fitted to the player" with scenarios {
     expect ended.exit_code == 0
     expect ended.stderr.contains("shortened") and ended.stderr.contains("without room")
     expect ended.stdout
-      == "ICY 200 OK\r\nicy-metaint: 10\r\n\r\n"
-        + "z012345678{block("Down the Rabbi…")}9ABCDEFGHI{block("Tears")}JKL"
+      == greeting_for(10) + "z012345678{block("Down the Rabbi…")}9ABCDEFGHI{block("Tears")}JKL"
   })
 }
 
@@ -640,7 +618,7 @@ test "weave finishes at the excerpt's end, though the pipe stays open" with scen
     process = start_command("weave - cues --interval 4 --from 16 --to 20 -o new")
     process.type_text(book[..20])
     expect process.wait_for_exit(1m) == 0
-    expect read_file("new") == "ICY 200 OK\r\nicy-metaint: 4\r\n\r\nqrst{block("One | Take 2")}"
+    expect read_file("new") == greeting_for(4) + "qrst{block("One | Take 2")}"
   })
 }
 
@@ -649,9 +627,7 @@ test "weave sends one chapter" with scenarios {
     ended = run_command("weave book cues --interval 8 --chapter Two")
     expect ended == run_command("weave book cues --interval 8 --from 20 --to 36")
     expect ended.exit_code == 0 and ended.stderr.contains("2 of 6 cues shown, 4 outside excerpt")
-    expect ended.stdout
-      == "ICY 200 OK\r\nicy-metaint: 8\r\n\r\n"
-        + "uvwxyz01{block("Two")}23456789{block("Two | Pickup")}"
+    expect ended.stdout == greeting_for(8) + "uvwxyz01{block("Two")}23456789{block("Two | Pickup")}"
     expect run_command("weave book cues --chapter Three").stderr
       .starts_with("excerpt from 36 to 48\n")
   })
@@ -678,12 +654,11 @@ test "weave refuses a chapter that's in doubt or has no audio" with scenarios {
 }
 
 test "respace cuts by the tag and the rate in a stream, and reads nothing later" with scenarios {
-  start = "ICY 200 OK\r\nicy-name: Proofs\r\nicy-br: 8\r\n"
-  input = "{start}icy-metaint: 4\r\n\r\n"
+  headers = "icy-name: Proofs\r\n{rate_8}"
+  input = greeting_for(4, headers)
     + "{small_tag[..4]}\u{0}{small_tag[4..8]}\u{0}{small_tag[8..12]}\u{0}VER!{block("One")}"
     + "abcd{block("One | Take 1")}efgh\u{0}ijkl\u{0}mnop{block("Two")}qrst\u{0}uvwx\u{2}Stream"
-  stdout =
-    "{start}icy-metaint: 6\r\n\r\n" + "ghijkl{block("One | Take 1")}mnopqr{block("Two")}stuvwx\u{0}"
+  stdout = greeting_for(6, headers) + "ghijkl{block("One | Take 1")}mnopqr{block("Two")}stuvwx\u{0}"
   stderr = """
     excerpt from 22 to 40
     cue at  label at        late by  result  cue
@@ -699,7 +674,7 @@ test "respace cuts by the tag and the rate in a stream, and reads nothing later"
 }
 
 test "respace refuses a bad excerpt or earlier damage, and leaves the output alone" with scenarios {
-  plain = "ICY 200 OK\r\nicy-metaint: 8\r\n\r\nabcdefgh\u{0}ijklmnop\u{0}"
+  plain = greeting_for(8) + "abcdefgh\u{0}ijklmnop\u{0}"
   garbled = woven.replace("Title='A';", "Tile='A';;")
   with_tool(() => {
     for (input, options, expected) in [
@@ -720,7 +695,7 @@ test "respace refuses a bad excerpt or earlier damage, and leaves the output alo
 
 test "respace waits for nothing past the end, but for the ten bytes that a time needs"
     with scenarios {
-  start = "ICY 200 OK\r\nicy-br: 8\r\nicy-metaint: 2\r\n\r\n"
+  start = greeting_for(2, rate_8)
   (end, typed) = each(("2", "ab"), ("0:00.002", "ab\u{0}cd\u{0}ef\u{0}gh\u{0}ij"))
   with_tool(() => {
     process = start_command("respace - --interval 2 --to {end} -o new")
@@ -878,19 +853,16 @@ fn shortened_stream(list: Str, options: Str) -> Text {
   ended.stdout
 }
 
-// A block of three units, for a title that fills it.
-fn full_block(title: Str) -> Text { "\u{3}StreamTitle='{title}';" }
-
 test "long chapter titles keep their numbers, as the README shows" with scenarios {
   list = """
     0 chapter The Adventure of the Speckled Band, Part 1
     20 chapter The Adventure of the Speckled Band, Part 2
     40 chapter The Adventure of the Speckled Band, Part 10
     """
-  stdout = "ICY 200 OK\r\nicy-metaint: 16\r\n\r\n"
-    + "abcdefghijklmnop{full_block("The Adventure of the Speckle… 1")}"
-    + "qrstuvwxyz012345{full_block("The Adventure of the Speckle… 2")}"
-    + "6789ABCDEFGHIJKL{full_block("The Adventure of the Speckl… 10")}"
+  stdout = greeting_for(16)
+    + "abcdefghijklmnop{block("The Adventure of the Speckle… 1")}"
+    + "qrstuvwxyz012345{block("The Adventure of the Speckle… 2")}"
+    + "6789ABCDEFGHIJKL{block("The Adventure of the Speckl… 10")}"
   stderr = """
     cue at  label at  late by  result     cue
          0        16     16 B  shortened  chapter The Adventure of the Speckled Band, Part 1
@@ -920,9 +892,9 @@ test "long takes keep their numbers" with scenarios {
     """
   with_book(() => {
     expect shortened_stream(list, "--interval 16 --label-bytes 48")
-      == "ICY 200 OK\r\nicy-metaint: 16\r\n\r\n"
-        + "abcdefghijklmnop{full_block("One | Pickup after the coug… 12")}"
-        + "qrstuvwxyz012345{full_block("One | Pickup after the cou… 007")}"
+      == greeting_for(16)
+        + "abcdefghijklmnop{block("One | Pickup after the coug… 12")}"
+        + "qrstuvwxyz012345{block("One | Pickup after the cou… 007")}"
         + "6789ABCDEFGHIJKL{block("One | Take 3")}"
   })
 }
@@ -936,7 +908,7 @@ test "titles that don't end in a number lose their ends" with scenarios {
     """
   with_book(() => {
     expect shortened_stream(list, "--interval 12 --label-bytes 32")
-      == "ICY 200 OK\r\nicy-metaint: 12\r\n\r\n"
+      == greeting_for(12)
         + "abcdefghijkl{block("Speckled Band,…")}mnopqrstuvwx{block("Copper Beeches…")}"
         + "yz0123456789{block("Blue Carbuncle…")}ABCDEFGHIJKL{block("Chapter 12: Si…")}"
   })
@@ -950,7 +922,7 @@ test "a numbered title that just fits is whole, and only a last number is kept" 
     """
   with_book(() => {
     expect shortened_stream(list, "--interval 16 --label-bytes 32")
-      == "ICY 200 OK\r\nicy-metaint: 16\r\n\r\n"
+      == greeting_for(16)
         + "abcdefghijklmnop{block("The Pool, Part 12")}"
         + "qrstuvwxyz012345{block("The Pool, … 123")}"
         + "6789ABCDEFGHIJKL{block("The Mock Tu… 34")}"
@@ -965,7 +937,7 @@ test "the cut before a number splits no character and no escape" with scenarios 
     """
   with_book(() => {
     expect shortened_stream(list, "--interval 16 --label-bytes 32")
-      == "ICY 200 OK\r\nicy-metaint: 16\r\n\r\n"
+      == greeting_for(16)
         + "abcdefghijklmnop{block("Le vieux ca… 10")}"
         + "qrstuvwxyz012345{block(`Alice's A\|B… 7`)}"
         + "6789ABCDEFGHIJKL{block("第一章の… 3")}"
@@ -976,20 +948,20 @@ test "a take may be just its number, even when it's carried into an excerpt" wit
   list = "0 chapter Prologue\n4 take Pickup 12\n30 take Pickup 3\n"
   with_book(() => {
     expect shortened_stream(list, "--interval 10 --label-bytes 32 --from 10 --to 40")
-      == "ICY 200 OK\r\nicy-metaint: 10\r\n\r\n"
+      == greeting_for(10)
         + "klmnopqrst{block("Prologue | … 12")}uvwxyz0123{block("Prologue | P… 3")}456789ABCD\u{0}"
   })
 }
 
 test "respace keeps a number, even in a title that was shortened earlier" with scenarios {
-  input = "ICY 200 OK\r\nicy-metaint: 16\r\n\r\n"
-    + "abcdefghijklmnop{full_block("The Adventure of the Speckle… 1")}"
-    + "qrstuvwxyz012345{full_block("Tears | Slower on the last line 4")}6789ABCDEFGHIJKL\u{0}"
+  input = greeting_for(16)
+    + "abcdefghijklmnop{block("The Adventure of the Speckle… 1")}"
+    + "qrstuvwxyz012345{block("Tears | Slower on the last line 4")}6789ABCDEFGHIJKL\u{0}"
   with_tool(() => {
     ended = run_command("respace - --interval 24 --label-bytes 32", input: input)
     expect ended.exit_code == 0 and ended.stderr.contains("shortened")
     expect ended.stdout
-      == "ICY 200 OK\r\nicy-metaint: 24\r\n\r\n"
+      == greeting_for(24)
         + "abcdefghijklmnopqrstuvwx{block("The Adventur… 1")}"
         + "yz0123456789ABCDEFGHIJKL{block("Tears | Slow… 4")}"
   })
@@ -1006,7 +978,7 @@ test "a chapter isn't cut inside a number, as the README shows" with scenarios {
     """
   with_book(() => {
     expect shortened_stream(list, "--interval 8 --label-bytes 32")
-      == "ICY 200 OK\r\nicy-metaint: 8\r\n\r\n"
+      == greeting_for(8)
         + "abcdefgh{block("The Chapter …")}ijklmnop{block("And then… …")}"
         + "qrstuvwx{block("The Chapter 12…")}yz012345{block("Summer of … 2")}"
         + "6789ABCD{block("…")}EFGHIJKL{block("A long road 1,…")}"
@@ -1027,22 +999,22 @@ test "a take isn't cut inside a number, and has no room if nothing else is left"
     ended = run_command("weave book cues --interval 12 --label-bytes 32")
     expect ended.exit_code == 0 and ended.stderr.contains("without room  take 1234567890\n")
     expect ended.stdout
-      == "ICY 200 OK\r\nicy-metaint: 12\r\n\r\n"
+      == greeting_for(12)
         + "abcdefghijkl{block("Tears | Take …")}mnopqrstuvwx{block("Tears")}"
         + "yz0123456789{block("Tears | … 12345")}ABCDEFGHIJKL{block("Prologue | Pic…")}"
   })
 }
 
 test "respace cuts no title inside a number" with scenarios {
-  input = "ICY 200 OK\r\nicy-metaint: 16\r\n\r\n"
-    + "abcdefghijklmnop\u{3}StreamTitle='The Chapter 123: Silver Blaze';{"\u{0}".repeat(4)}"
-    + "qrstuvwxyz012345\u{3}StreamTitle='Tears | Line 2048 again';{"\u{0}".repeat(10)}"
+  input = greeting_for(16)
+    + "abcdefghijklmnop{block("The Chapter 123: Silver Blaze")}"
+    + "qrstuvwxyz012345{block("Tears | Line 2048 again")}"
     + "6789ABCDEFGHIJKL\u{0}"
   with_tool(() => {
     ended = run_command("respace - --interval 24 --label-bytes 32", input: input)
     expect ended.exit_code == 0 and ended.stderr.contains("shortened")
     expect ended.stdout
-      == "ICY 200 OK\r\nicy-metaint: 24\r\n\r\n"
+      == greeting_for(24)
         + "abcdefghijklmnopqrstuvwx{block("The Chapter …")}"
         + "yz0123456789ABCDEFGHIJKL{block("Tears | Line …")}"
   })
@@ -1058,7 +1030,7 @@ test "a comment can't hide cues behind a line separator, but a title may hold on
     ended = run_command("weave book cues --interval 16")
     expect ended.exit_code == 0 and ended.stderr.contains("1 of 1 cue shown")
     expect ended.stdout
-      == "ICY 200 OK\r\nicy-metaint: 16\r\n\r\n"
+      == greeting_for(16)
         + "abcdefghijklmnop{block("One\u{2028}Two\u{2029}Three")}"
         + "qrstuvwxyz012345\u{0}6789ABCDEFGHIJKL\u{0}"
   })
@@ -1137,7 +1109,7 @@ test "a greeting that's within the limit is read, and respace writes none that i
   start = "ICY 200 OK\r\nicy-metaint: 8\r\n"
   headers = headers_of(16_384 - spare - start.size - end.size, lines, repeats)
   input = "{start}{headers}{end}abc"
-  wanted = "ICY 200 OK\r\n{headers.lines().join("\r\n")}\r\nicy-metaint: 1000\r\n\r\n"
+  wanted = greeting_for(1000, headers.lines().join("\r\n") + "\r\n")
   with_tool(() => {
     expect run_command("strip -", input: input) == CommandResult { stdout: "abc" }
     expect run_command("extract -", input: input) == CommandResult {}
