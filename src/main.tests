@@ -1,6 +1,6 @@
 // These tests run the real main on a simulated machine.
 import tasks
-import ./samples { Glyph, title_of }
+import ./samples { Glyph, PieceSize, SmallCount, SmallInterval, SmallPosition, title_of }
 import ./wire { block, greeting_for, rate_8 }
 import server/scenarios {
   CommandResult, check_all_or_nothing, check_concurrent, read_file, read_file_bytes, run_command,
@@ -240,8 +240,6 @@ test "a damaged stream is read or refused" (position: u8, new_byte: u8?) with sc
   })
 }
 
-type SmallInterval = Int where 1 <= it <= 6
-type SmallPosition = Int where 0 <= it <= 20
 type Mark = (SmallPosition, cues.Kind, List<Glyph>)
 data Recording { sound: List<u8>, marks: List<Mark> }
 
@@ -492,7 +490,7 @@ test "a time is the byte position that far past the tag, however the audio arriv
   opening: Opening,
   marks: List<(Spelling, SmallPosition, cues.Kind)>,
   interval: SmallInterval,
-  piece_size: SmallInterval,
+  piece_size: PieceSize,
 ) with scenarios {
   (front, origin) = opening.build()
   sound = concat([front, audio])
@@ -705,7 +703,7 @@ test "respace waits for nothing past the end, but for the ten bytes that a time 
 }
 
 // A drawn excerpt of at least one byte. Its end may be beyond the audio, or left out.
-data Cut { start: SmallPosition, spare: SmallPosition? }
+data Cut { start: SmallPosition, spare: SmallCount? }
 
 fn Cut.end(self) -> Int? { @spare.map(spare => @start + 1 + spare) }
 
@@ -748,7 +746,7 @@ fn rows_from(report: Str, start: Int) -> List<Text> {
 test "an excerpt has the stream and the results of one that's cut by hand" (
   marks: List<Mark>,
   cut: Cut,
-  rest: SmallPosition,
+  rest: SmallCount,
   interval: SmallInterval,
   is_small: Bool,
 ) with scenarios {
@@ -785,10 +783,10 @@ fn run_slowly(command: Str, input: [u8], piece_size: Int) -> CommandResult {
 test "an excerpt of a stream is that of its audio and extracted cues, however they arrive" (
   marks: List<Mark>,
   cut: Cut,
-  rest: SmallPosition,
+  rest: SmallCount,
   first: SmallInterval,
   second: SmallInterval,
-  piece_size: SmallInterval,
+  piece_size: PieceSize,
 ) with scenarios {
   recording = Recording { sound: book.bytes[..cut.start + 1 + rest], marks }
   options = "--interval {second} {cut.options()}"
@@ -816,7 +814,7 @@ test "an excerpt of a stream is that of its audio and extracted cues, however th
 
 test "excerpts that meet at a time join up, whatever the audio opens with" (
   opening: Opening,
-  count: SmallPosition,
+  count: SmallCount,
   interval: SmallInterval,
 ) with scenarios {
   (front, origin) = opening.build()
@@ -1076,6 +1074,9 @@ fn headers_of(size: Int, lines: [(u8, Bool)], repeats: u8) -> Text {
   headers + "y:{"a".repeat(size - headers.size - 4)}\r\n"
 }
 
+// How many bytes a greeting is over the limit.
+type Excess = Int where 1 <= it <= 6
+
 table Reading | command: Str {
   strip       | "strip"
   extract     | "extract"
@@ -1087,7 +1088,7 @@ test "a greeting of any shape is refused at its 16,385th byte, though the pipe s
   lines: List<(u8, Bool)>,
   repeats: u8,
   has_cr: Bool,
-  excess: SmallInterval,
+  excess: Excess,
 ) with scenarios {
   (start, end) = ("ICY 200 OK\nicy-metaint:8\n", if has_cr { "\r\n" } else { "\n" })
   input = start + headers_of(16_384 + excess - start.size - end.size, lines, repeats) + end
@@ -1103,7 +1104,7 @@ test "a greeting that's within the limit is read, and respace writes none that i
   lines: List<(u8, Bool)>,
   repeats: u8,
   has_cr: Bool,
-  spare: SmallPosition,
+  spare: SmallCount,
 ) with scenarios {
   end = if has_cr { "\r\n" } else { "\n" }
   start = "ICY 200 OK\r\nicy-metaint: 8\r\n"

@@ -1,5 +1,5 @@
 import ./cues { Kind }
-import ./samples { chapter }
+import ./samples { SmallInterval, chapter }
 
 test "a block follows each whole interval" {
   var weaver = Weaver(3, 32)
@@ -49,15 +49,18 @@ fn model_stream(audio: [u8], list: [Cue], interval: Int) -> List<u8> {
   stream
 }
 
-type Few = Int where 1 <= it <= 5
+// With so few titles, a cue often changes nothing.
+type Title = a | b | c | d | e
+
 type Early = Int where 0 <= it <= 24
 
 test "matches a model, however the audio arrives" (
   pieces: List<List<u8>>,
-  marks: List<(Early, Kind, Few)>,
-  interval: Few,
+  marks: List<(Early, Kind, Title)>,
+  interval: SmallInterval,
 ) {
-  list = marks.map(((at, kind, n)) => Cue { at, kind, title: "{n}" }).sorted_by(cue => cue.at)
+  list =
+    marks.map(((at, kind, title)) => Cue { at, kind, title: title.name }).sorted_by(cue => cue.at)
   var weaver = Weaver(interval, 32), audio = List<u8>(), stream = List<u8>()
   for cue in list { weaver.add_cue(cue) }
   for piece in pieces {
