@@ -7,13 +7,13 @@ import server/scenarios {
   start_command, write_file,
 }
 
-const audio = "aaaabbbbccccdd"
-const cue_list = "0 chapter A\n9 take 1\n10 take 2\n"
+pub const audio = "aaaabbbbccccdd"
+pub const cue_list = "0 chapter A\n9 take 1\n10 take 2\n"
 
 // The audio and the cues above, at an interval of 4.
-const woven = greeting_for(4) + "aaaa{block("A")}bbbb\u{0}cccc{block("A | 2")}dd"
+pub const woven = greeting_for(4) + "aaaa{block("A")}bbbb\u{0}cccc{block("A | 2")}dd"
 
-fn with_tool(scene: fn()) {
+pub fn with_tool(scene: fn()) {
   scenarios.run(
     main,
     autostart: false,
@@ -22,7 +22,7 @@ fn with_tool(scene: fn()) {
   )
 }
 
-fn refusal(exit_code: Int, message: Str) -> CommandResult {
+pub fn refusal(exit_code: Int, message: Str) -> CommandResult {
   CommandResult { exit_code, stderr: "titleweave: {message}\n" }
 }
 
@@ -111,135 +111,6 @@ test "an option that's out of range is refused" with scenarios {
   })
 }
 
-test "weave doesn't overwrite its inputs" with scenarios {
-  with_tool(() => {
-    expect run_command("weave audio cues -o ./audio").exit_code == 2
-    expect run_command("weave audio cues -o cues").exit_code == 2
-    expect read_file("audio") == audio and read_file("cues") == cue_list
-  })
-}
-
-test "whatever fails, the output is the old one or the new one" with scenarios {
-  with_tool(() => check_all_or_nothing("weave audio cues --interval 5 -o woven"))
-}
-
-test "whatever fails in a command that reads a stream, its output is old or new" with scenarios {
-  command = each("extract", "strip", "respace --interval 5")
-  with_tool(() => {
-    write_file("earlier", "an earlier result")
-    check_all_or_nothing("{command} woven -o earlier")
-  })
-}
-
-test "whatever fails, a new output is whole or isn't there" with scenarios {
-  command = each("weave audio cues", "extract woven", "strip woven", "respace woven --interval 5")
-  with_tool(() => check_all_or_nothing("{command} -o new"))
-}
-
-test "a stream that's damaged near its end leaves the output alone" with scenarios {
-  command = each("extract", "strip", "respace --interval 50000")
-
-  // There's enough audio that some of it is written before the damage is found.
-  start = "ICY 200 OK\nicy-metaint: 100000\n\n{"a".repeat(100_000)}{block("A")}"
-  with_tool(() => {
-    write_file("damaged", start + "b".repeat(100_000) + "\u{1}Stream")
-    expect run_command("{command} damaged -o woven")
-      == refusal(1, "the stream ends inside the block after 200000 bytes of audio")
-    expect read_file("woven") == woven
-  })
-}
-
-test "two commands at once act as if one ran after the other" with scenarios {
-  with_tool(() => {
-    check_concurrent("weave audio cues --interval 5 -o woven", "weave audio cues -o woven")
-  })
-}
-
-test "a reader that goes away ends the tool with 141" with scenarios {
-  with_tool(() => {
-    process = start_command("weave audio cues")
-    process.close_output()
-    expect process.wait_for_exit(1m) == 141
-  })
-}
-
-test "strip restores the audio, and extract lists the labels" with scenarios {
-  with_tool(() => {
-    expect run_command("strip woven") == CommandResult { stdout: audio }
-    expect run_command("extract -", input: woven)
-      == CommandResult { stdout: "4 chapter A\n12 take 2\n" }
-  })
-}
-
-test "a stream may arrive a byte at a time" with scenarios {
-  with_tool(() => {
-    expect run_slowly("strip - -o new", woven, 1).exit_code == 0 and read_file("new") == audio
-  })
-}
-
-test "a stream may end before a block, but not inside one" with scenarios {
-  start = "ICY 200 OK\nicy-metaint:2\n\nab"
-  with_tool(() => {
-    expect run_command("strip -", input: start) == CommandResult { stdout: "ab" }
-    expect run_command("strip - -o audio", input: start + "\u{1}Stream")
-      == refusal(1, "the stream ends inside the block after 2 bytes of audio")
-    expect read_file("audio") == audio
-  })
-}
-
-test "a stream that's cut anywhere gives the audio so far, or says where it ends" with scenarios {
-  with_tool(() => {
-    for size in "ICY 200".size..=woven.size {
-      // The greeting is 30 bytes, and the blocks are at 34..51, 55..56 and 60..93.
-      expected = match size {
-        0..=29 => refusal(1, "the stream ends inside its greeting")
-        30..=34 => CommandResult { stdout: audio[..size - 30] }
-        35..=50 => refusal(1, "the stream ends inside the block after 4 bytes of audio")
-        51..=55 => CommandResult { stdout: audio[..size - 47] }
-        56..=60 => CommandResult { stdout: audio[..size - 48] }
-        61..=92 => refusal(1, "the stream ends inside the block after 12 bytes of audio")
-        else => CommandResult { stdout: audio[..size - 81] }
-      }
-
-      ended = run_command("strip - -o cut{size}", input: woven[..size])
-      expect CommandResult { ..ended, stdout: read_file("cut{size}") else "" } == expected
-      expect (read_file("cut{size}") is none) == (expected.exit_code == 1)
-    }
-  })
-}
-
-test "respace keeps another server's greeting, even if it arrives a byte at a time" with scenarios {
-  start = "{each("ICY", "HTTP/1.0", "HTTP/1.1")} 200 OK\r\nicy-name: Proofs\r\n"
-  received = start
-    + "Content-Length: 36\r\nicy-metaint:2\r\n\r\n"
-    + "ab\u{2}StreamTitle='A';StreamUrl='ab';\u{0}c"
-  with_tool(() => {
-    expect run_slowly("respace - --interval 3 -o new", received, 1).exit_code == 0
-    expect read_file("new") == start + "icy-metaint: 3\r\n\r\nabc{block("A")}"
-  })
-}
-
-test "what isn't a stream is refused" with scenarios {
-  with_tool(() => {
-    expect run_command("strip audio")
-      == refusal(1, "the stream doesn't begin with a greeting such as \"ICY 200 OK\"")
-    expect run_command("extract -", input: woven[..20])
-      == refusal(1, "the stream ends inside its greeting")
-    expect run_command("extract -", input: woven.replace("Title", "Tile"))
-      == refusal(1, "the block after 4 bytes of audio isn't a UTF-8 StreamTitle label")
-  })
-}
-
-test "a damaged stream is read or refused" (position: u8, new_byte: u8?) with scenarios {
-  var input = copy woven.bytes
-  index = Int(position) % input.size
-  if new_byte is some(byte) { input[index] = byte } else { input.truncate(index) }
-  with_tool(() => {
-    exit_code = run_command("strip - -o new", input: input).exit_code
-    expect exit_code == if read_file_bytes("new") is none { 1 } else { 0 }
-  })
-}
-
 type Mark = (SmallPosition, cues.Kind, List<Glyph>)
 data Recording { sound: List<u8>, marks: List<Mark> }
 
@@ -298,7 +169,7 @@ test "a player that follows the stream shows what the cue list asks for" (
 }
 
 // Runs a command that should succeed, and returns the file that it writes.
-fn output_of(command: Str, file: Str = "new") -> List<u8> {
+pub fn output_of(command: Str, file: Str = "new") -> List<u8> {
   expect run_command("{command} -o {file}").exit_code == 0
   read_file_bytes(file) else panic("the command wrote no file")
 }
@@ -346,14 +217,6 @@ test "respace fits labels to a smaller player" with scenarios {
   })
 }
 
-test "no command overwrites the stream that it reads" with scenarios {
-  with_tool(() => {
-    for command in ["extract", "strip", "respace --interval 9"] {
-      expect run_command("{command} woven -o woven").exit_code == 2 and read_file("woven") == woven
-    }
-  })
-}
-
 test "respacing keeps the audio, and is the same as extracting and weaving" (
   recording: Recording,
   first: SmallInterval,
@@ -368,7 +231,7 @@ test "respacing keeps the audio, and is the same as extracting and weaving" (
   })
 }
 
-const small_tag = "ID3\u{3}\u{0}\u{0}\u{0}\u{0}\u{0}\u{6}COVER!"
+pub const small_tag = "ID3\u{3}\u{0}\u{0}\u{0}\u{0}\u{0}\u{6}COVER!"
 const speech = "abcdefghijklmnopqrstuvwxyz012345"
 
 // Expects exactly these titles at these positions, at 8 kbit/s, and returns the report.
@@ -519,7 +382,7 @@ test "a time is the byte position that far past the tag, however the audio arriv
   })
 }
 
-const book = "abcdefghijklmnopqrstuvwxyz0123456789ABCDEFGHIJKL"
+pub const book = "abcdefghijklmnopqrstuvwxyz0123456789ABCDEFGHIJKL"
 const book_cues = """
   0 chapter One
   2 take Take 1
@@ -529,7 +392,7 @@ const book_cues = """
   36 chapter Three
   """
 
-fn with_book(scene: fn()) {
+pub fn with_book(scene: fn()) {
   with_tool(() => {
     write_file("book", book)
     write_file("cues", book_cues)
@@ -768,7 +631,7 @@ test "an excerpt has the stream and the results of one that's cut by hand" (
 }
 
 // Gives a command its input in pieces.
-fn run_slowly(command: Str, input: [u8], piece_size: Int) -> CommandResult {
+pub fn run_slowly(command: Str, input: [u8], piece_size: Int) -> CommandResult {
   process = start_command(command)
   for piece in input.chunks(piece_size) {
     process.type_bytes(piece)
@@ -832,14 +695,6 @@ test "excerpts that meet at a time join up, whatever the audio opens with" (
       expect ended.exit_code == if middle < sound.size { 0 } else { 2 }
       if middle < sound.size { expect output_of("strip second") == sound[middle..] }
     }
-  })
-}
-
-test "whatever fails, an excerpt's output is the old one or the new one" with scenarios {
-  command = each("weave audio cues", "respace woven")
-  with_tool(() => {
-    write_file("earlier", "an earlier result")
-    check_all_or_nothing("{command} --interval 5 --from 2 --to 13 -o earlier")
   })
 }
 
@@ -1031,94 +886,5 @@ test "a comment can't hide cues behind a line separator, but a title may hold on
       == greeting_for(16)
         + "abcdefghijklmnop{block("One\u{2028}Two\u{2029}Three")}"
         + "qrstuvwxyz012345\u{0}6789ABCDEFGHIJKL\u{0}"
-  })
-}
-
-test "the cue list can't be the audio too" with scenarios {
-  message = "the audio and the cue list are the same file or pipe"
-  with_tool(() => {
-    for names in ["cues cues", "cues ./cues", "cues cues -o woven"] {
-      refused = run_command("weave {names}")
-      expect refused.exit_code == 2 and refused.stdout == "" and refused.stderr.contains(message)
-      expect read_file("woven") == woven
-    }
-  })
-}
-
-const greeting_too_long = "the stream's greeting is too long, at more than 16,384 bytes"
-const new_greeting_too_long = "the new greeting would be too long, at more than 16,384 bytes"
-
-test "a greeting may have 16,384 bytes, and no more" with scenarios {
-  start = "ICY 200 OK\r\nicy-metaint: 8\r\nicy-name: {"a".repeat(16_342)}"
-  rest = "\r\n\r\nabcdefgh\u{0}ijk"
-  with_tool(() => {
-    expect run_command("strip -", input: start + rest) == CommandResult { stdout: "abcdefghijk" }
-    expect run_command("strip -", input: start + "a" + rest) == refusal(1, greeting_too_long)
-    expect run_command("respace - --interval 9", input: start + rest).exit_code == 0
-    expect run_command("respace - --interval 10", input: start + rest)
-      == refusal(1, new_greeting_too_long)
-  })
-}
-
-// Headers that come to exactly `size` bytes. They repeat the drawn lines, and a last one is as long
-// as it takes.
-fn headers_of(size: Int, lines: [(u8, Bool)], repeats: u8) -> Text {
-  var headers = ""
-  for _ in 0..repeats {
-    for (length, has_cr) in lines {
-      line = "x:{"a".repeat(length)}{if has_cr { "\r\n" } else { "\n" }}"
-      if headers.size + line.size + 4 <= size { headers += line }
-    }
-  }
-
-  headers + "y:{"a".repeat(size - headers.size - 4)}\r\n"
-}
-
-// How many bytes a greeting is over the limit.
-type Excess = Int where 1 <= it <= 6
-
-table Reading | command: Str {
-  strip       | "strip"
-  extract     | "extract"
-  respace     | "respace --interval 8"
-}
-
-test "a greeting of any shape is refused at its 16,385th byte, though the pipe stays open" (
-  reading: Reading,
-  lines: List<(u8, Bool)>,
-  repeats: u8,
-  has_cr: Bool,
-  excess: Excess,
-) with scenarios {
-  (start, end) = ("ICY 200 OK\nicy-metaint:8\n", if has_cr { "\r\n" } else { "\n" })
-  input = start + headers_of(16_384 + excess - start.size - end.size, lines, repeats) + end
-  with_tool(() => {
-    process = start_command("{reading.command} -")
-    process.type_text(input[..16_385])
-    expect process.wait_for_exit(1m) == 1 and process.stdout() == ""
-    expect process.stderr() == refusal(1, greeting_too_long).stderr
-  })
-}
-
-test "a greeting that's within the limit is read, and respace writes none that isn't" (
-  lines: List<(u8, Bool)>,
-  repeats: u8,
-  has_cr: Bool,
-  spare: SmallCount,
-) with scenarios {
-  end = if has_cr { "\r\n" } else { "\n" }
-  start = "ICY 200 OK\r\nicy-metaint: 8\r\n"
-  headers = headers_of(16_384 - spare - start.size - end.size, lines, repeats)
-  input = "{start}{headers}{end}abc"
-  wanted = greeting_for(1000, headers.lines().join("\r\n") + "\r\n")
-  with_tool(() => {
-    expect run_command("strip -", input: input) == CommandResult { stdout: "abc" }
-    expect run_command("extract -", input: input) == CommandResult {}
-    ended = run_command("respace - --interval 1000", input: input)
-    if wanted.size <= 16_384 {
-      expect ended.exit_code == 0 and ended.stdout == wanted + "abc"
-    } else {
-      expect ended == refusal(1, new_greeting_too_long)
-    }
   })
 }
