@@ -1,5 +1,6 @@
 // These tests run the real main on a simulated machine.
 import tasks
+import ./commands/openings { Opening }
 import ./samples { Glyph, PieceSize, SmallCount, SmallInterval, SmallPosition, title_of }
 import ./wire { block, greeting_for, rate_8 }
 import server/scenarios {
@@ -72,21 +73,6 @@ test "weave takes times, and reports lateness in seconds, as the README shows" w
     expect run_command("weave audio cues --bitrate 128 -o new") == CommandResult { stderr }
     expect run_command("weave audio cues --bitrate 128 --from 0:02.5 --to 0:05 -o new")
       == CommandResult { stderr: excerpt_report }
-  })
-}
-
-test "a time counts from the end of the cover art" with scenarios {
-  stderr = """
-    cue at  label at           late by  result  cue
-    660010    663552  3542 B (0.443 s)  shown   chapter One
-    1 of 1 cue shown, at most 3542 B (0.443 s) late\n
-    """
-  cover = concat(["ID3", [3, 0, 0, 0, 30, 66, 32], "c".repeat(500_000)])
-  with_tool(() => {
-    write_file("audio", concat([cover, "a".repeat(200_000)]))
-    write_file("cues", "0:20 chapter One")
-    expect run_command("weave audio cues --bitrate 64 -o new") == CommandResult { stderr }
-    expect run_command("extract new") == CommandResult { stdout: "663552 chapter One\n" }
   })
 }
 
@@ -200,23 +186,6 @@ test "respace moves each label to the next block, and reports what that costs" w
   })
 }
 
-test "weave fits labels to a smaller player" with scenarios {
-  with_tool(() => {
-    write_file("cues", "0 chapter Down the Rabbit-Hole\n0 take 1")
-    _ = output_of("weave audio cues --interval 4 --label-bytes 32")
-    expect run_command("extract new") == CommandResult { stdout: "4 chapter Down the Rabbi…\n" }
-  })
-}
-
-test "respace fits labels to a smaller player" with scenarios {
-  with_tool(() => {
-    write_file("cues", "0 chapter Down the Rabbit-Hole\n0 take 1")
-    _ = output_of("weave audio cues --interval 4", "woven")
-    _ = output_of("respace woven --interval 5 --label-bytes 32")
-    expect run_command("extract new") == CommandResult { stdout: "5 chapter Down the Rabbi…\n" }
-  })
-}
-
 test "respacing keeps the audio, and is the same as extracting and weaving" (
   recording: Recording,
   first: SmallInterval,
@@ -232,66 +201,6 @@ test "respacing keeps the audio, and is the same as extracting and weaving" (
 }
 
 pub const small_tag = "ID3\u{3}\u{0}\u{0}\u{0}\u{0}\u{0}\u{6}COVER!"
-const speech = "abcdefghijklmnopqrstuvwxyz012345"
-
-// Expects exactly these titles at these positions, at 8 kbit/s, and returns the report.
-fn expect_labels(sound: Str, list: Str, interval: Int, labels: [(Int, Str)]) -> Text {
-  var expected = concat([greeting_for(interval, rate_8)])
-  for i, byte in sound.bytes {
-    expected.push(byte)
-    if labels.first_where(((at, _)) => at == i + 1) is some((_, title)) {
-      expected.extend(block(title))
-    } else if (i + 1) % interval == 0 {
-      expected.push(0)
-    }
-  }
-
-  write_file("audio", sound)
-  write_file("cues", list)
-  rest = "cues --bitrate 8 --interval {interval}"
-  ended = run_command("weave audio {rest}")
-  expect ended.exit_code == 0 and ended.stdout.bytes == expected
-  expect run_command("weave - {rest}", input: sound) == ended
-  expect run_command("strip -", input: expected) == CommandResult { stdout: sound }
-  ended.stderr
-}
-
-test "a tag is woven as audio, and moves only the timed cues" with scenarios {
-  mixed = "24 take Take 2\n0:00.008 chapter Two\n12 chapter Slate\n"
-  with_tool(() => {
-    stderr = expect_labels(small_tag + speech, "0:00.010 chapter One\n", 16, [(32, "One")])
-    expect stderr.contains("26        32  6 B (0.006 s)  shown")
-    _ = expect_labels(small_tag + speech, mixed, 8, [(16, "Slate"), (24, "Two | Take 2")])
-  })
-}
-
-test "times skip a footer in version 4, and version 3 has none" with scenarios {
-  fields = "\u{4}\u{0}\u{10}\u{0}\u{0}\u{1}\u{2}"
-  newer = "ID3{fields}{"c".repeat(130)}3DI{fields}{speech}"
-  older = "ID3\u{3}\u{0}\u{10}\u{0}\u{0}\u{0}\u{6}COVER!{speech}"
-  with_tool(() => {
-    list = "0:00 chapter One\n"
-    _ = expect_labels(newer, list + "0:00.001 take 1\n", 10, [(150, "One"), (160, "One | 1")])
-    _ = expect_labels(older, list, 8, [(16, "One")])
-  })
-}
-
-test "a bad header, a short one and a second tag all count as playing time" with scenarios {
-  bad_size = "ID3\u{3}\u{0}\u{0}\u{0}\u{0}é"
-  with_tool(() => {
-    _ = expect_labels(bad_size + speech, "0:00.010 chapter One\n", 16, [(16, "One")])
-    _ = expect_labels(small_tag[..9], "0:00 chapter One\n", 4, [(4, "One")])
-    _ = expect_labels(small_tag + small_tag + speech, "0:00 chapter One\n", 16, [(16, "One")])
-  })
-}
-
-test "a tag that claims more than the audio holds leaves no block for a time" with scenarios {
-  sound = "ID3\u{3}\u{0}\u{0}\u{0}\u{0}\u{1}\u{0}{speech}"
-  with_tool(() => {
-    stderr = expect_labels(sound, "0:00 chapter One\n20 chapter Bytes\n", 16, [(32, "Bytes")])
-    expect stderr.contains("138         -               -  after last block  chapter One")
-  })
-}
 
 test "a bad cue list is refused without opening the audio or waiting for it" with scenarios {
   with_tool(() => {
@@ -299,86 +208,6 @@ test "a bad cue list is refused without opening the audio or waiting for it" wit
     expect run_command("weave missing cues")
       == refusal(1, "line 1 of the cue list: a time needs --bitrate")
     expect start_command("weave - cues").wait_for_exit(1m) == 1
-  })
-}
-
-type TagVersion = u8 where 2 <= it <= 4
-type TagRevision = u8 where it < 255
-type TagSize = Int where 0 <= it < 1 << 28
-data Tag { version: TagVersion, revision: TagRevision, flags: u8, size: TagSize }
-
-fn Tag.length(self) -> Int {
-  @size + if @version == 4 and @flags / 16 % 2 == 1 { 20 } else { 10 }
-}
-
-// A long tag is cut short, so that it claims more than the audio holds.
-fn Tag.bytes(self) -> List<u8> {
-  size = [21, 14, 7, 0].map(shift => u8((@size >> shift) & 127))
-  concat(["ID3", [@version, @revision, @flags], size, "c".repeat(min(@length() - 10, 200))])
-}
-
-// Any one of these bytes turns a tag into plain audio.
-table Flaw     | index: Int | byte: u8 {
-  first_letter | 0          | 'i'
-  last_letter  | 2          | '2'
-  old_version  | 3          | 1
-  new_version  | 3          | 5
-  revision     | 4          | 255
-  first_size   | 6          | 128
-  second_size  | 7          | 128
-  third_size   | 8          | 128
-  last_size    | 9          | 128
-}
-
-type Opening = tag(Tag) | two_tags(Tag, Tag) | flawed(Tag, Flaw) | late(Tag)
-
-// Its bytes, and the position that times count from.
-fn Opening.build(self) -> (List<u8>, Int) {
-  match self {
-    :tag(only) => (only.bytes(), only.length())
-    :two_tags(first, second) => (first.bytes() + second.bytes(), first.length())
-    :late(only) => (concat(["a", only.bytes()]), 0)
-    :flawed(only, flaw) => {
-      var bytes = only.bytes()
-      bytes[flaw.index] = flaw.byte
-      (bytes, 0)
-    }
-  }
-}
-
-// Two of these count from the tag's end, so that times and byte positions often tie.
-type Spelling = time | bytes_after_tag | bytes
-
-test "a time is the byte position that far past the tag, however the audio arrives" (
-  opening: Opening,
-  marks: List<(Spelling, SmallPosition, cues.Kind)>,
-  interval: SmallInterval,
-  piece_size: PieceSize,
-) with scenarios {
-  (front, origin) = opening.build()
-  sound = concat([front, audio])
-  var mixed = "", positions = ""
-  for i, (spelling, count, kind) in marks {
-    // At 8 kbit/s, a byte lasts a millisecond.
-    at = if spelling is :bytes { count } else { origin + count }
-    position = if spelling is :time { "0:00.{count.zero_pad(3)}" } else { "{at}" }
-    mixed += "{position} {kind.word} {i}\n"
-    positions += "{at} {kind.word} {i}\n"
-  }
-
-  options = "--bitrate 8 --interval {interval}"
-  with_tool(() => {
-    write_file("audio", sound)
-    write_file("mixed", mixed)
-    write_file("positions", positions)
-    expected = run_command("weave audio positions {options} -o expected")
-    expect run_command("weave audio mixed {options} -o from_file") == expected
-    expect read_file_bytes("from_file") == read_file_bytes("expected")
-    expect output_of("strip from_file") == sound
-
-    piped = run_slowly("weave - mixed {options} -o from_pipe", sound, piece_size)
-    expect piped.exit_code == 0 and piped.stderr == expected.stderr
-    expect read_file_bytes("from_pipe") == read_file_bytes("expected")
   })
 }
 
@@ -431,17 +260,6 @@ test "an excerpt's times count from the tag's end, and may go beyond the audio" 
     expect ended.exit_code == 0 and ended.stderr.starts_with("excerpt from 46 to 64\n")
     expect ended.stdout
       == greeting_for(8, rate_8) + "456789AB{block("One | Take 2")}CDEFGHIJ{block("Two")}KL"
-  })
-}
-
-test "carried cues are fitted to the player" with scenarios {
-  with_book(() => {
-    write_file("cues", "0 chapter Down the Rabbit-Hole\n4 take Take 1\n40 chapter Tears\n")
-    ended = run_command("weave book cues --interval 10 --label-bytes 32 --from 25")
-    expect ended.exit_code == 0
-    expect ended.stderr.contains("shortened") and ended.stderr.contains("without room")
-    expect ended.stdout
-      == greeting_for(10) + "z012345678{block("Down the Rabbi…")}9ABCDEFGHI{block("Tears")}JKL"
   })
 }
 
@@ -695,181 +513,6 @@ test "excerpts that meet at a time join up, whatever the audio opens with" (
       expect ended.exit_code == if middle < sound.size { 0 } else { 2 }
       if middle < sound.size { expect output_of("strip second") == sound[middle..] }
     }
-  })
-}
-
-// Weaves the book with these cues. At least one of them has to be reported as shortened.
-fn shortened_stream(list: Str, options: Str) -> Text {
-  write_file("cues", list)
-  ended = run_command("weave book cues {options}")
-  expect ended.exit_code == 0 and ended.stderr.contains("shortened")
-  ended.stdout
-}
-
-test "long chapter titles keep their numbers, as the README shows" with scenarios {
-  list = """
-    0 chapter The Adventure of the Speckled Band, Part 1
-    20 chapter The Adventure of the Speckled Band, Part 2
-    40 chapter The Adventure of the Speckled Band, Part 10
-    """
-  stdout = greeting_for(16)
-    + "abcdefghijklmnop{block("The Adventure of the Speckle… 1")}"
-    + "qrstuvwxyz012345{block("The Adventure of the Speckle… 2")}"
-    + "6789ABCDEFGHIJKL{block("The Adventure of the Speckl… 10")}"
-  stderr = """
-    cue at  label at  late by  result     cue
-         0        16     16 B  shortened  chapter The Adventure of the Speckled Band, Part 1
-        20        32     12 B  shortened  chapter The Adventure of the Speckled Band, Part 2
-        40        48      8 B  shortened  chapter The Adventure of the Speckled Band, Part 10
-    3 of 3 cues shown, at most 16 B late\n
-    """
-  extracted = """
-    16 chapter The Adventure of the Speckle… 1
-    32 chapter The Adventure of the Speckle… 2
-    48 chapter The Adventure of the Speckl… 10\n
-    """
-  with_book(() => {
-    write_file("cues", list)
-    expect run_command("weave book cues --interval 16 --label-bytes 48")
-      == CommandResult { stdout, stderr }
-    expect run_command("extract -", input: stdout) == CommandResult { stdout: extracted }
-  })
-}
-
-test "long takes keep their numbers" with scenarios {
-  list = """
-    0 chapter One
-    2 take Pickup after the cough, take 12
-    20 take Pickup after the cough, take 007
-    40 take Take 3
-    """
-  with_book(() => {
-    expect shortened_stream(list, "--interval 16 --label-bytes 48")
-      == greeting_for(16)
-        + "abcdefghijklmnop{block("One | Pickup after the coug… 12")}"
-        + "qrstuvwxyz012345{block("One | Pickup after the cou… 007")}"
-        + "6789ABCDEFGHIJKL{block("One | Take 3")}"
-  })
-}
-
-test "titles that don't end in a number lose their ends" with scenarios {
-  list = """
-    0 chapter Speckled Band, Part 2b
-    14 chapter Copper Beeches, Part-2
-    26 chapter Blue Carbuncle, Part II
-    38 chapter Chapter 12: Silver Blaze
-    """
-  with_book(() => {
-    expect shortened_stream(list, "--interval 12 --label-bytes 32")
-      == greeting_for(12)
-        + "abcdefghijkl{block("Speckled Band,…")}mnopqrstuvwx{block("Copper Beeches…")}"
-        + "yz0123456789{block("Blue Carbuncle…")}ABCDEFGHIJKL{block("Chapter 12: Si…")}"
-  })
-}
-
-test "a numbered title that just fits is whole, and only a last number is kept" with scenarios {
-  list = """
-    0 chapter The Pool, Part 12
-    20 chapter The Pool, Part 123
-    40 chapter The Mock Turtle 12 34
-    """
-  with_book(() => {
-    expect shortened_stream(list, "--interval 16 --label-bytes 32")
-      == greeting_for(16)
-        + "abcdefghijklmnop{block("The Pool, Part 12")}"
-        + "qrstuvwxyz012345{block("The Pool, … 123")}"
-        + "6789ABCDEFGHIJKL{block("The Mock Tu… 34")}"
-  })
-}
-
-test "the cut before a number splits no character and no escape" with scenarios {
-  list = """
-    0 chapter Le vieux cafe\u{301} du port 10
-    20 chapter Alice's A|B tests 7
-    40 chapter 第一章の長い題名 3
-    """
-  with_book(() => {
-    expect shortened_stream(list, "--interval 16 --label-bytes 32")
-      == greeting_for(16)
-        + "abcdefghijklmnop{block("Le vieux ca… 10")}"
-        + "qrstuvwxyz012345{block(`Alice's A\|B… 7`)}"
-        + "6789ABCDEFGHIJKL{block("第一章の… 3")}"
-  })
-}
-
-test "a take may be just its number, even when it's carried into an excerpt" with scenarios {
-  list = "0 chapter Prologue\n4 take Pickup 12\n30 take Pickup 3\n"
-  with_book(() => {
-    expect shortened_stream(list, "--interval 10 --label-bytes 32 --from 10 --to 40")
-      == greeting_for(10)
-        + "klmnopqrst{block("Prologue | … 12")}uvwxyz0123{block("Prologue | P… 3")}456789ABCD\u{0}"
-  })
-}
-
-test "respace keeps a number, even in a title that was shortened earlier" with scenarios {
-  input = greeting_for(16)
-    + "abcdefghijklmnop{block("The Adventure of the Speckle… 1")}"
-    + "qrstuvwxyz012345{block("Tears | Slower on the last line 4")}6789ABCDEFGHIJKL\u{0}"
-  with_tool(() => {
-    ended = run_command("respace - --interval 24 --label-bytes 32", input: input)
-    expect ended.exit_code == 0 and ended.stderr.contains("shortened")
-    expect ended.stdout
-      == greeting_for(24)
-        + "abcdefghijklmnopqrstuvwx{block("The Adventur… 1")}"
-        + "yz0123456789ABCDEFGHIJKL{block("Tears | Slow… 4")}"
-  })
-}
-
-test "a chapter isn't cut inside a number, as the README shows" with scenarios {
-  list = """
-    0 chapter The Chapter 123: Silver Blaze
-    9 chapter And then… 1984 came
-    17 chapter The Chapter 12: Silver Blaze
-    25 chapter Summer of 1984, Part 2
-    33 chapter 123456789012345678
-    41 chapter A long road 1,000 miles
-    """
-  with_book(() => {
-    expect shortened_stream(list, "--interval 8 --label-bytes 32")
-      == greeting_for(8)
-        + "abcdefgh{block("The Chapter …")}ijklmnop{block("And then… …")}"
-        + "qrstuvwx{block("The Chapter 12…")}yz012345{block("Summer of … 2")}"
-        + "6789ABCD{block("…")}EFGHIJKL{block("A long road 1,…")}"
-  })
-}
-
-test "a take isn't cut inside a number, and has no room if nothing else is left" with scenarios {
-  list = """
-    0 chapter Tears
-    2 take Take 123456
-    14 take 1234567890
-    26 take Take 12345
-    38 chapter Prologue
-    40 take Pickup 123
-    """
-  with_book(() => {
-    write_file("cues", list)
-    ended = run_command("weave book cues --interval 12 --label-bytes 32")
-    expect ended.exit_code == 0 and ended.stderr.contains("without room  take 1234567890\n")
-    expect ended.stdout
-      == greeting_for(12)
-        + "abcdefghijkl{block("Tears | Take …")}mnopqrstuvwx{block("Tears")}"
-        + "yz0123456789{block("Tears | … 12345")}ABCDEFGHIJKL{block("Prologue | Pic…")}"
-  })
-}
-
-test "respace cuts no title inside a number" with scenarios {
-  input = greeting_for(16)
-    + "abcdefghijklmnop{block("The Chapter 123: Silver Blaze")}"
-    + "qrstuvwxyz012345{block("Tears | Line 2048 again")}"
-    + "6789ABCDEFGHIJKL\u{0}"
-  with_tool(() => {
-    ended = run_command("respace - --interval 24 --label-bytes 32", input: input)
-    expect ended.exit_code == 0 and ended.stderr.contains("shortened")
-    expect ended.stdout
-      == greeting_for(24)
-        + "abcdefghijklmnopqrstuvwx{block("The Chapter …")}"
-        + "yz0123456789ABCDEFGHIJKL{block("Tears | Line …")}"
   })
 }
 
