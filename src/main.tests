@@ -1,186 +1,14 @@
-// These tests run the real main on a simulated machine.
+// Runs the real main on a simulated machine, for the tests in src/commands/. That folder has a file
+// for each subject.
 import tasks
-import ./commands/recordings { Recording }
-import ./samples { Glyph, PieceSize, SmallCount, SmallInterval, SmallPosition, title_of }
-import ./wire { block, greeting_for, rate_8 }
-import server/scenarios {
-  CommandResult, check_all_or_nothing, check_concurrent, read_file, read_file_bytes, run_command,
-  start_command, write_file,
-}
+import server/scenarios { CommandResult, read_file_bytes, run_command, start_command, write_file }
+import ./wire { block, greeting_for }
 
 pub const audio = "aaaabbbbccccdd"
 pub const cue_list = "0 chapter A\n9 take 1\n10 take 2\n"
 
 // The audio and the cues above, at an interval of 4.
 pub const woven = greeting_for(4) + "aaaa{block("A")}bbbb\u{0}cccc{block("A | 2")}dd"
-
-pub fn with_tool(scene: fn()) {
-  scenarios.run(
-    main,
-    autostart: false,
-    files: [("audio", audio), ("cues", cue_list), ("woven", woven)],
-    scene,
-  )
-}
-
-pub fn refusal(exit_code: Int, message: Str) -> CommandResult {
-  CommandResult { exit_code, stderr: "titleweave: {message}\n" }
-}
-
-test "weave writes the stream, and reports on standard error" with scenarios {
-  stderr = """
-    cue at  label at  late by  result     cue
-         0         4      4 B  shown      chapter A
-         9         -        -  too close  take 1
-        10        12      2 B  shown      take 2
-    2 of 3 cues shown, 1 too close, at most 4 B late\n
-    """
-  with_tool(() => {
-    expect run_command("weave - cues --interval 4", input: audio)
-      == CommandResult { stdout: woven, stderr }
-    expect run_command("weave audio cues --interval 4 -o new") == CommandResult { stderr }
-    expect read_file("new") == woven
-  })
-}
-
-test "weave takes times, and reports lateness in seconds, as the README shows" with scenarios {
-  list = """
-    0       chapter Down the Rabbit-Hole
-    0:02.1  take    Take 1
-    0:02.3  take    Take 2; 'slower'
-    0:06    chapter Alice's Evidence
-    """
-  stderr = """
-    cue at  label at           late by  result     cue
-         0      8192  8192 B (0.512 s)  shown      chapter Down the Rabbit-Hole
-     33600         -                 -  too close  take Take 1
-     36800     40960  4160 B (0.260 s)  shown      take Take 2; 'slower'
-     96000     98304  2304 B (0.144 s)  shown      chapter Alice's Evidence
-    3 of 4 cues shown, 1 too close, at most 8192 B (0.512 s) late\n
-    """
-  excerpt_report = """
-    excerpt from 40000 to 80000
-    cue at  label at           late by  result           cue
-         0     48192  8192 B (0.512 s)  shown            chapter Down the Rabbit-Hole
-     33600         -                 -  outside excerpt  take Take 1
-     36800     48192  8192 B (0.512 s)  shown            take Take 2; 'slower'
-     96000         -                 -  outside excerpt  chapter Alice's Evidence
-    2 of 4 cues shown, 2 outside excerpt, at most 8192 B (0.512 s) late\n
-    """
-  with_tool(() => {
-    write_file("audio", "a".repeat(160_000))
-    write_file("cues", list)
-    expect run_command("weave audio cues --bitrate 128 -o new") == CommandResult { stderr }
-    expect run_command("weave audio cues --bitrate 128 --from 0:02.5 --to 0:05 -o new")
-      == CommandResult { stderr: excerpt_report }
-  })
-}
-
-test "weave refuses bad input, and leaves the output alone" with scenarios {
-  with_tool(() => {
-    write_file("timed", "0 chapter A\n0:01 take 1")
-    expect run_command("weave audio timed -o woven")
-      == refusal(1, "line 2 of the cue list: a time needs --bitrate")
-    expect run_command("weave x cues -o woven") == refusal(2, "\"x\": no such file or folder")
-    expect read_file("woven") == woven
-  })
-}
-
-test "an option that's out of range is refused" with scenarios {
-  with_tool(() => {
-    for option in [
-      "interval 0", "bitrate 0", "label-bytes 16", "label-bytes 40", "label-bytes 4096",
-    ] {
-      refused = run_command("weave audio cues --{option}")
-      expect refused.exit_code == 2 and refused.stderr.contains("has to be")
-    }
-  })
-}
-
-test "a player that follows the stream shows what the cue list asks for" (
-  recording: Recording,
-  interval: SmallInterval,
-  is_small: Bool,
-) with scenarios {
-  capacity: Capacity = if is_small { 32 } else { 64 }
-  with_tool(() => {
-    recording.weave(interval, capacity)
-    whole = read_file_bytes("woven") else panic("weave wrote no file")
-    var rest = whole.strip_prefix(greeting_for(interval)) else panic("the greeting is wrong")
-    var showing = label.Label {}
-    for i, byte in recording.sound {
-      expect rest[0] == byte
-      rest = rest[1..]
-      if (i + 1) % interval != 0 { continue }
-      size = 16 * Int(rest[0])
-      if size > 0 {
-        showing = label.decode(rest[1..=size].cut(0).0) else panic("the block isn't a label")
-      }
-
-      expect size <= capacity and showing == recording.label_at(i + 1).fitted(capacity)
-      rest = rest[1 + size..]
-    }
-
-    expect rest.is_empty()
-  })
-}
-
-// Runs a command that should succeed, and returns the file that it writes.
-pub fn output_of(command: Str, file: Str = "new") -> List<u8> {
-  expect run_command("{command} -o {file}").exit_code == 0
-  read_file_bytes(file) else panic("the command wrote no file")
-}
-
-test "a stream comes apart into audio and cues that weave it again" (
-  recording: Recording,
-  interval: SmallInterval,
-) with scenarios {
-  with_tool(() => {
-    recording.weave(interval)
-    expect output_of("strip woven") == recording.sound
-    _ = output_of("extract woven", "found")
-    expect output_of("weave audio found --interval {interval}") == read_file_bytes("woven")
-  })
-}
-
-test "respace moves each label to the next block, and reports what that costs" with scenarios {
-  stderr = """
-    cue at  label at        late by  result            cue
-         4         8  4 B (0.004 s)  shown             chapter A
-        12         -              -  after last block  take 2
-    1 of 2 cues shown, 1 after last block, at most 4 B (0.004 s) late\n
-    """
-  stdout = greeting_for(8, rate_8) + "aaaabbbb{block("A")}ccccdd"
-  with_tool(() => {
-    _ = output_of("weave audio cues --interval 4 --bitrate 8")
-    expect run_command("respace new --interval 8") == CommandResult { stdout, stderr }
-  })
-}
-
-test "respacing keeps the audio, and is the same as extracting and weaving" (
-  recording: Recording,
-  first: SmallInterval,
-  second: SmallInterval,
-) with scenarios {
-  with_tool(() => {
-    recording.weave(first)
-    respaced = output_of("respace woven --interval {second}", "respaced")
-    expect output_of("strip respaced") == recording.sound
-    _ = output_of("extract woven", "found")
-    expect output_of("weave audio found --interval {second}") == respaced
-  })
-}
-
-pub const small_tag = "ID3\u{3}\u{0}\u{0}\u{0}\u{0}\u{0}\u{6}COVER!"
-
-test "a bad cue list is refused without opening the audio or waiting for it" with scenarios {
-  with_tool(() => {
-    write_file("cues", "0:01 take 1")
-    expect run_command("weave missing cues")
-      == refusal(1, "line 1 of the cue list: a time needs --bitrate")
-    expect start_command("weave - cues").wait_for_exit(1m) == 1
-  })
-}
 
 pub const book = "abcdefghijklmnopqrstuvwxyz0123456789ABCDEFGHIJKL"
 const book_cues = """
@@ -192,12 +20,32 @@ const book_cues = """
   36 chapter Three
   """
 
+// An ID3v2 tag of 16 bytes.
+pub const small_tag = "ID3\u{3}\u{0}\u{0}\u{0}\u{0}\u{0}\u{6}COVER!"
+
+// Runs the scene on a machine that has the files audio, cues and woven.
+pub fn with_tool(scene: fn()) {
+  scenarios.run(
+    main,
+    autostart: false,
+    files: [("audio", audio), ("cues", cue_list), ("woven", woven)],
+    scene,
+  )
+}
+
+// The same, with the file book too, and its cues in place of the others.
 pub fn with_book(scene: fn()) {
   with_tool(() => {
     write_file("book", book)
     write_file("cues", book_cues)
     scene()
   })
+}
+
+// Runs a command that should succeed, and returns the file that it writes.
+pub fn output_of(command: Str, file: Str = "new") -> List<u8> {
+  expect run_command("{command} -o {file}").exit_code == 0
+  read_file_bytes(file) else panic("the command wrote no file")
 }
 
 // Gives a command its input in pieces.
@@ -213,18 +61,6 @@ pub fn run_slowly(command: Str, input: [u8], piece_size: Int) -> CommandResult {
   CommandResult { exit_code, stderr: process.stderr() }
 }
 
-test "a comment can't hide cues behind a line separator, but a title may hold one" with scenarios {
-  with_book(() => {
-    write_file("cues", "# Alice, second proof\u{2028}0 chapter One\u{2028}20 take Take 1\u{2028}")
-    expect run_command("weave book cues --interval 16")
-      == refusal(1, "line 1 of the cue list: it's a comment with a line or paragraph separator")
-
-    write_file("cues", "# A comment\n0 chapter One\u{2028}Two\u{2029}Three\n")
-    ended = run_command("weave book cues --interval 16")
-    expect ended.exit_code == 0 and ended.stderr.contains("1 of 1 cue shown")
-    expect ended.stdout
-      == greeting_for(16)
-        + "abcdefghijklmnop{block("One\u{2028}Two\u{2029}Three")}"
-        + "qrstuvwxyz012345\u{0}6789ABCDEFGHIJKL\u{0}"
-  })
+pub fn refusal(exit_code: Int, message: Str) -> CommandResult {
+  CommandResult { exit_code, stderr: "titleweave: {message}\n" }
 }
