@@ -2,6 +2,8 @@
 set -eu
 # No command writes to a file that it reads. This needs a real shell's redirections.
 
+. "$(dirname "$0")/harness.sh"
+
 ulimit -f 1000  # A command that reads its own output would otherwise fill the disk.
 
 printf 'aaaabbbbcc' > audio
@@ -14,17 +16,11 @@ for file in input other; do
   ln -s "$file" "$file.soft"
 done
 
-failures=0
-
 # Runs a command line with `input` as a copy of a file. It has to exit so, and keep that copy.
 expect_exit() {
   cp "$2" input
-  status=0
-  sh -c "\"\$PROGRAM\" $3" 2> message || status=$?
-  if [ "$status" != "$1" ] || ! cmp -s input "$2"; then
-    echo "wrong, with exit code $status: $3"
-    failures=$((failures + 1))
-  fi
+  run "titleweave $3"
+  [ "$status" = "$1" ] && cmp -s input "$2" || wrong
 }
 
 # Each way to give an output is refused for the input, and accepted for another file.
@@ -51,4 +47,4 @@ done
 # A device, a terminal or a socket can be both, since writing to it doesn't change what's read.
 expect_exit 0 cues 'weave - input < /dev/null > /dev/null'
 
-[ "$failures" = 0 ]
+expect_nothing_wrong
