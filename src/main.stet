@@ -95,14 +95,14 @@ fn weave(audio: Path?, cue_list: Path, options: Weave) {
 fn extract(source: Path?, out: Path?) {
   refuse_overwrite(source, out)
   var input = io.reader_or_stdin(source)
-  interval = stream.read_greeting(edit input).interval
+  interval = greeting.read(edit input).interval
   output.write_to(out, write => { _ = transfer.extract(edit input, interval, write) })
 }
 
 fn strip(source: Path?, out: Path?) {
   refuse_overwrite(source, out)
   var input = io.reader_or_stdin(source)
-  interval = stream.read_greeting(edit input).interval
+  interval = greeting.read(edit input).interval
   output.write_to(out, write => { _ = transfer.strip(edit input, interval, write) })
 }
 
@@ -110,7 +110,7 @@ fn respace(source: Path?, options: Respace) {
   out = options.out?.path()
   refuse_overwrite(source, out)
   var input = io.reader_or_stdin(source)
-  received = stream.read_greeting(edit input)
+  received = greeting.read(edit input)
   request = excerpt.between(options.from, options.to, received.rate())
   new_greeting = Greeting { ..received, interval: options.interval }.encode()
   var outcomes = List<Outcome>(), extent: Extent? = none

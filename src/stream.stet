@@ -1,11 +1,10 @@
-// Reads a woven stream as it arrives.
+// Reads what follows a stream's greeting, as it arrives.
 part proofs/stream
 
 import io
 import system
 import ./cues { Cue }
 import ./framing { Interval, Notice, Splitter, audio_in, notices_in, room_after }
-import ./greeting { Greeting }
 import ./label { Label, asked_for }
 
 // A cue's position is where its label appears. A `pause` comes before a wait for more input.
@@ -20,23 +19,6 @@ pub Damage is Shown {
       :cut_short(at) => "the stream ends inside the block after {at} bytes of audio"
       :not_a_label(at) => "the block after {at} bytes of audio isn't a UTF-8 StreamTitle label"
     }
-  }
-}
-
-// Reads the greeting at the very start of the input.
-pub fn read_greeting(edit input: io.Reader) -> Greeting {
-  _ = input.fill(greeting.start_size)
-  if not greeting.is_start(input.buffered()) { fail greeting.Problem.missing }
-  var lines = List<List<u8>>()
-  loop {
-    room = greeting.max_size - input.position()
-    found = input.read_line(room) catch io.Error { reason: :too_large, .. } {
-      fail greeting.Problem.too_long
-    }
-
-    line = found else fail greeting.Problem.cut_short
-    if line.is_empty() { return greeting.parse(lines) }
-    lines.push(line)
   }
 }
 
