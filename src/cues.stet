@@ -56,26 +56,11 @@ pub fn parse(list: [u8], rate: Bitrate? = none) -> List<Entry> {
   var found = List<Entry>(), line_number = 0
   for bytes in (list.strip_prefix("\u{feff}") else list).split('\n') {
     line_number += 1
-    line = bytes.trim()
-    if line.is_empty() { continue }
-    if line.starts_with("#") {
-      // Any of these may be another system's line ending, with cues after it.
-      if has_control_character(line.utf8_lossy()) {
-        fail BadCue { line_number, problem: :control_character }
-      }
-
-      if line.contains("\u{2028}") or line.contains("\u{2029}") {
-        fail BadCue { line_number, problem: :line_separator }
-      }
-
-      continue
-    }
-
-    entry = parse_line(line, line_number, rate) catch problem {
+    parsed = parse_line(bytes.trim(), line_number, rate) catch problem {
       fail BadCue { line_number, problem }
     }
 
-    found.push(entry)
+    if take parsed is some(entry) { found.push(entry) }
   }
 
   found
@@ -114,9 +99,16 @@ fn Entry.cue(self, tag_length: Size) -> Cue {
   Cue { at, kind: @kind, title: @title }
 }
 
-fn parse_line(bytes: [u8], line_number: Int, rate: Bitrate?) -> Entry {
+// Returns none for a blank line or a comment.
+fn parse_line(bytes: [u8], line_number: Int, rate: Bitrate?) -> Entry? {
   proved require bytes.is_empty() or not bytes[bytes.size - 1].is_space()
-  claim if succeeds { is_title(result.title) }
+  claim if succeeds and result is some(entry) { is_title(entry.title) }
+
+  if bytes.is_empty() { return none }
+  if bytes.starts_with("#") {
+    check_comment(bytes)
+    return none
+  }
 
   line = bytes.utf8() else fail Problem.not_utf8
   if has_control_character(line) { fail Problem.control_character }
@@ -126,6 +118,12 @@ fn parse_line(bytes: [u8], line_number: Int, rate: Bitrate?) -> Entry {
   position = parse_position(when, rate)
   kind = Kind.all.first_where(kind => kind.word == word) else fail Problem.bad_kind
   Entry { line_number, position, kind, title }
+}
+
+// Refuses whatever may be another system's line ending, since cues could be hidden after it.
+fn check_comment(line: [u8]) {
+  if has_control_character(line.utf8_lossy()) { fail Problem.control_character }
+  if line.contains("\u{2028}") or line.contains("\u{2029}") { fail Problem.line_separator }
 }
 
 const blank = ascii_set(" \t")
