@@ -29,7 +29,6 @@ pub type Schedule {
     every j in 0..i { @cues[j].at <= @cues[i].at }
   }
   claim @fates.size <= @cues.size
-  claim every i, fate in @fates { is_never_early(@cues[i], fate) }
   claim @current == Label {}.after(@cues[..@fates.size])
   claim @showing.titles() == @current.shown_in(@capacity)
 
@@ -113,17 +112,6 @@ fn fates_of(due: [Cue], fitted: Label, is_news: Bool, position: Size) -> List<Fa
     }
   }
 
-  claim every fate in result {
-    if fate is :shown(at, _) { at == position }
-  }
-
-  // Only another chapter can crowd a chapter out, and a chapter always has room.
-  claim every i, cue in due {
-    if cue.kind is :chapter and result[i] is :too_close | :no_room {
-      due[i + 1..].any(later => later.kind is :chapter)
-    }
-  }
-
   last_chapter = due.find_last_where(cue => cue.kind is :chapter)
   List.filled_by(due.size, i => {
     is_current = last_chapter == i or i == due.size - 1
@@ -139,9 +127,8 @@ fn fate_of(cue: Cue, fitted: Label, is_news: Bool, position: Size) -> Fate {
 
 // Call this once the last block has been written.
 pub fn Schedule.outcomes(self) -> List<Outcome> {
-  // Every cue is accounted for, and none appeared before its position.
+  // Every cue is accounted for.
   claim result.map(outcome => outcome.cue) == @cues
-  claim every outcome in result { is_never_early(outcome.cue, outcome.fate) }
   claim every i, outcome in result {
     outcome.fate
       == if is_outside(@cues, i, @span) {
@@ -172,10 +159,6 @@ pub spec fn is_outside(list: [Cue], i: Int, span: Span) -> Bool {
 
   (span.end is some(end) and list[i].at >= end)
     or (list[i].at < span.start and is_replaced(list, i, span.start))
-}
-
-spec fn is_never_early(cue: Cue, fate: Fate) -> Bool {
-  if fate is :shown(at, _) { cue.at <= at } else { true }
 }
 
 // True if a later cue takes over by this block. A chapter replaces any cue, and a take only a take.

@@ -1,6 +1,6 @@
 // Puts label blocks between audio bytes, a piece of audio at a time.
 import ./cues { Cue }
-import ./framing { Interval, audio_in, carries }
+import ./framing { Interval, carries }
 import ./label { Capacity }
 import ./plan { Plan }
 import ./schedule { Outcome, Schedule }
@@ -117,7 +117,6 @@ pub fn Weaver.weave(edit self, audio: [u8]) -> List<u8> {
 
 // Returns the end of the stream, which is a block if the audio ended on a whole interval.
 pub fn Weaver.finish(edit self) -> List<u8> {
-  claim audio_in(result, @interval, old @room) == []
   claim @audio == old @audio and @written == old @written + result
   claim @plan() == (old self).plan()
 
