@@ -2,6 +2,8 @@
 //
 // Other players show a label as it stands, so we escape as little as we can: a backslash, a bar,
 // and a semicolon only after a quote, where it would end the label.
+part proofs/escaping
+
 import ./cues { is_printable }
 
 fn needs_backslash(title: [u8], at: Int) -> Bool {
@@ -55,52 +57,6 @@ pub fn read_title(text: [u8]) -> (List<u8>, [u8]) {
   (title, rest)
 }
 
-// Whatever a title holds, it reads back unchanged, and reading stops exactly at its end.
-pub proof fn title_reads_back(title: [u8], rest: [u8]) {
-  require ends_title(rest)
-
-  claim title_in(escaped_from(title, 0) + rest) == title
-  claim after_title(escaped_from(title, 0) + rest) == rest
-
-  reads_back_from(title, 0, rest)
-}
-
-proof fn reads_back_from(title: [u8], at: Int, rest: [u8]) {
-  require 0 <= at <= title.size, ends_title(rest)
-
-  claim title_in(escaped_from(title, at) + rest) == title[at..]
-  claim after_title(escaped_from(title, at) + rest) == rest
-  decreases title.size - at
-
-  if at < title.size { reads_back_from(title, at + 1, rest) }
-}
-
-pub proof fn space_is_not_escaped(title: [u8], at: Int) {
-  require 0 <= at <= title.size
-
-  claim escaped_from(title + [' '], at) == escaped_from(title, at) + [' ']
-  decreases title.size - at
-
-  if at < title.size { space_is_not_escaped(title, at + 1) }
-}
-
-// A backslash only ever goes between two characters, so escaping leaves valid text valid.
-pub proof fn stays_printable(title: [u8], at: Int) {
-  require 0 <= at <= title.size, is_printable(title)
-
-  claim is_printable(title[..at] + escaped_from(title, at))
-  decreases title.size - at
-
-  if at < title.size {
-    stays_printable(title, at + 1)
-    later = title[..at + 1] + escaped_from(title, at + 1)
-    if is_special(title, at) {
-      cues.printable_cut(later, at)
-      cues.printable_join(later[..at] + ['\\'], later[at..])
-    }
-  }
-}
-
 spec fn is_special(title: [u8], at: Int) -> Bool {
   title.get(at) is some('\\' | '|') or (title.get(at) == ';' and title.get(at - 1) == '\'')
 }
@@ -120,42 +76,11 @@ pub spec fn escaped_size(title: [u8]) -> Int {
   escaped_size(title[..title.size - 1]) + if is_special(title, title.size - 1) { 2 } else { 1 }
 }
 
-pub proof fn size_is_right(title: [u8], at: Int) {
-  require 0 <= at <= title.size
-
-  claim escaped_size(title[..at]) + escaped_from(title, at).size == escaped_size(title)
-  decreases title.size - at
-
-  if at < title.size { size_is_right(title, at + 1) }
-}
-
-pub proof fn plain_end_adds_its_size(title: [u8], end: [u8]) {
-  require every byte in end { byte is not '\\' | '|' | ';' }
-
-  claim escaped_size(title + end) == escaped_size(title) + end.size
-  decreases end.size
-
-  if end.size > 0 { plain_end_adds_its_size(title, end[..end.size - 1]) }
-}
-
 pub spec fn longest_start(title: [u8], room: Int) -> Int {
   claim 0 <= result <= title.size
 
   if title.is_empty() or escaped_size(title) <= room { return title.size }
   longest_start(title[..title.size - 1], room)
-}
-
-// Every start up to the longest one fits, and no other does.
-pub proof fn longest_start_is_longest(title: [u8], room: Int, size: Int) {
-  require 0 <= size <= title.size, room >= 0
-
-  claim (size <= longest_start(title, room)) == (escaped_size(title[..size]) <= room)
-  claim escaped_size(title[..size]) <= escaped_size(title)
-  decreases title.size
-
-  if size < title.size {
-    longest_start_is_longest(title[..title.size - 1], room, size)
-  }
 }
 
 pub spec fn ends_title(text: [u8]) -> Bool { text is [] | ['|', ..] | ['\'', ';', ..] }
@@ -173,8 +98,12 @@ pub spec fn after_title(text: [u8]) -> [u8] {
   if ends_title(text) { text } else { after_title(text[first_width(text)..]) }
 }
 
-expect escape("Alice's Evidence; or, \"Who?\"") == "Alice's Evidence; or, \"Who?\"".bytes
-expect escape(`a';b|c\`) == `a'\;b\|c\\`.bytes
-expect read_title(`AC\DC'\;'';x`).0 == `AC\DC';'`.bytes
-expect read_title(`a\\|b`).1 == "|b".bytes
-expect [0, 1, 2, 3, 4, 5].map(room => fitting_size("a|b", room)) == [0, 1, 1, 2, 3, 3]
+// Whatever a title holds, it reads back unchanged, and reading stops exactly at its end.
+pub proof fn title_reads_back(title: [u8], rest: [u8]) {
+  require ends_title(rest)
+
+  claim title_in(escaped_from(title, 0) + rest) == title
+  claim after_title(escaped_from(title, 0) + rest) == rest
+
+  reads_back_from(title, 0, rest)
+}

@@ -1,5 +1,6 @@
 // The layout of a stream after its greeting. Each interval of audio is followed by a block: one
 // byte that counts 16-byte units, and then that much label text, padded with zeros.
+part proofs/framing
 
 pub type Interval = Int where it >= 1, "has to be 1 or more"
 
@@ -107,17 +108,6 @@ pub spec fn audio_in(stream: [u8], interval: Int, room: Int) -> [u8] {
   audio_in(stream[min(1 + 16 * Int(first), stream.size)..], interval, interval)
 }
 
-pub proof fn audio_is_heard(audio: [u8], later: [u8], interval: Int, room: Int) {
-  require audio.size <= room
-
-  claim audio_in(audio + later, interval, room)
-    == audio + audio_in(later, interval, room - audio.size)
-  claim room_after(audio, interval, room) == room - audio.size
-  decreases audio.size
-
-  if audio.size > 0 { audio_is_heard(audio[1..], later, interval, room - 1) }
-}
-
 // How far that player then is from the next block, or -1 if the stream ends inside one.
 pub spec fn room_after(stream: [u8], interval: Int, room: Int) -> Int {
   decreases stream.size
@@ -136,22 +126,6 @@ pub spec fn carries(part: [u8], audio: [u8], interval: Int, before: Int, after: 
 
 pub spec fn unpadded(padded: [u8]) -> [u8] {
   if padded.last() == 0 { unpadded(padded[..padded.size - 1]) } else { padded }
-}
-
-pub proof fn unpadded_ends_at(padded: [u8], end: Int) {
-  require 0 <= end <= padded.size, end == 0 or padded[end - 1] != 0
-  require every i in end..padded.size { padded[i] == 0 }
-
-  claim unpadded(padded) == padded[..end]
-  decreases padded.size
-
-  if end < padded.size { unpadded_ends_at(padded[..padded.size - 1], end) }
-}
-
-pub proof fn block_reads_back(text: [u8]) {
-  require text.size <= 4080, text.last() != 0
-
-  claim is_block(block_of(text)) and unpadded(block_of(text)[1..]) == text
 }
 
 // A block's text, and how much audio precedes it.
@@ -174,56 +148,4 @@ pub spec fn notices_in(stream: [u8], interval: Int, room: Int, position: Int) ->
 
 pub spec fn notice_of(text: [u8], at: Int) -> [Notice] {
   if text.is_empty() { [] } else { [Notice { at, text }] }
-}
-
-pub proof fn audio_has_no_notices(audio: [u8], interval: Int, room: Int, position: Int) {
-  require audio.size <= room
-
-  claim notices_in(audio, interval, room, position) == []
-  decreases audio.size
-
-  if audio.size > 0 {
-    audio_has_no_notices(audio[1..], interval, room - 1, position + 1)
-  }
-}
-
-pub proof fn notices_join(first: [u8], second: [u8], interval: Int, room: Int, position: Int) {
-  require room_after(first, interval, room) >= 0
-
-  claim notices_in(first + second, interval, room, position)
-    == notices_in(first, interval, room, position) + notices_in(
-      second,
-      interval,
-      room_after(first, interval, room),
-      position + audio_in(first, interval, room).size,
-    )
-  decreases first.size
-
-  if first.size > 0 {
-    if room > 0 {
-      notices_join(first[1..], second, interval, room - 1, position + 1)
-    } else {
-      notices_join(first[1 + 16 * Int(first[0])..], second, interval, interval, position)
-    }
-  }
-}
-
-// What's known of each part of a stream holds for the whole, if no block is divided.
-pub proof fn parts_join(first: [u8], second: [u8], interval: Int, room: Int) {
-  require room_after(first, interval, room) >= 0
-
-  claim audio_in(first + second, interval, room)
-    == audio_in(first, interval, room)
-      + audio_in(second, interval, room_after(first, interval, room))
-  claim room_after(first + second, interval, room)
-    == room_after(second, interval, room_after(first, interval, room))
-  decreases first.size
-
-  if first.size > 0 {
-    if room > 0 {
-      parts_join(first[1..], second, interval, room - 1)
-    } else {
-      parts_join(first[1 + 16 * Int(first[0])..], second, interval, interval)
-    }
-  }
 }
