@@ -1,58 +1,13 @@
-// The steps behind the claims in label.stet.
+// The steps behind the claims in src/label/.
 part of label
 
-pub proof fn asked_for_by_first(list: [Cue], position: Int, count: Int) {
-  require 0 <= count <= list.size, every i, cue in list { (i < count) == (cue.at <= position) }
-
-  claim asked_for(list, position) == Label {}.after(list[..count])
-}
+// For label/text.stet
 
 proof fn size_of_text(chapter: [u8], note: [u8]) {
   claim text_of(chapter, note).size
     == 15 + escaped_size(chapter) + if note.is_empty() { 0 } else { 3 + escaped_size(note) }
 
   escaping.size_is_right(chapter, 0)
-}
-
-pub proof fn shown_text_fits(label: Label, capacity: Capacity) {
-  spec shown = label.shown_in(capacity)
-
-  claim text_of(shown.chapter, shown.note).size <= capacity
-
-  size_of_text(shown.chapter, shown.note)
-  cut_fits(label.chapter, capacity - 15)
-  cut_fits(label.note, capacity - text_of(label.chapter, "").size - 3)
-}
-
-proof fn cut_fits(title: Str, room: Int) {
-  spec kept = kept_of(title, room)
-  spec ending = ending_of(title, room)
-
-  claim escaped_size(cut_to(title, room)) <= max(room, 3)
-  claim room > 3 or cut_to(title, room) == "…".bytes
-
-  escaping.longest_start_is_longest(title, max(room - ending.size, 0), kept.size)
-  escaping.plain_end_adds_its_size(kept, ending)
-}
-
-proof fn number_of_cut(title: Str, room: Int) {
-  spec cut = cut_to(title, room)
-  spec number = number_of(title)
-
-  claim number_of(cut) == if 3 + number.size <= room { number } else { [] }
-}
-
-// A label with at most one separator, and no other field.
-spec fn is_plain_label(text: [u8]) -> Bool {
-  if not (is_printable(text) and text.starts_with("StreamTitle='")) { return false }
-  rest = after_title(text[13..])
-  is_utf8(title_in(text[13..]))
-    and is_utf8(plain_note(rest))
-    and (if rest is ['|', ..] { after_title(rest[1..]) } else { rest }) == "';".bytes
-}
-
-spec fn plain_note(rest: [u8]) -> [u8] {
-  if rest is ['|', ..] { title_in(rest[1..]) } else { [] }
 }
 
 proof fn text_is_printable(chapter: [u8], note: [u8]) {
@@ -91,6 +46,44 @@ proof fn text_comes_apart(chapter: [u8], note: [u8]) {
     escaping.title_reads_back(chapter + [' '], tail)
     escaping.title_reads_back(note, "';")
   }
+}
+
+// For label/changes.stet
+
+pub proof fn asked_for_by_first(list: [Cue], position: Int, count: Int) {
+  require 0 <= count <= list.size, every i, cue in list { (i < count) == (cue.at <= position) }
+
+  claim asked_for(list, position) == Label {}.after(list[..count])
+}
+
+// For label/shortening.stet
+
+pub proof fn shown_text_fits(label: Label, capacity: Capacity) {
+  spec shown = label.shown_in(capacity)
+
+  claim text_of(shown.chapter, shown.note).size <= capacity
+
+  size_of_text(shown.chapter, shown.note)
+  cut_fits(label.chapter, capacity - 15)
+  cut_fits(label.note, capacity - text_of(label.chapter, "").size - 3)
+}
+
+proof fn cut_fits(title: Str, room: Int) {
+  spec kept = kept_of(title, room)
+  spec ending = ending_of(title, room)
+
+  claim escaped_size(cut_to(title, room)) <= max(room, 3)
+  claim room > 3 or cut_to(title, room) == "…".bytes
+
+  escaping.longest_start_is_longest(title, max(room - ending.size, 0), kept.size)
+  escaping.plain_end_adds_its_size(kept, ending)
+}
+
+proof fn number_of_cut(title: Str, room: Int) {
+  spec cut = cut_to(title, room)
+  spec number = number_of(title)
+
+  claim number_of(cut) == if 3 + number.size <= room { number } else { [] }
 }
 
 proof fn start_is_title(shown: [u8], title: [u8]) {
