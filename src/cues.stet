@@ -1,6 +1,8 @@
 // The cue list: a line such as "1:30 chapter The Pool of Tears" for each cue.
 import ./bitrate { Bitrate }
 
+// `take` is a reserved word in Stet, so throughout the code a take is a `note`, from SPEC.md's
+// "take notes".
 pub table Kind | word: Str {
   chapter      | "chapter"
   note         | "take"

@@ -5,7 +5,7 @@ import unicode
 import ./cues { Cue, Kind, is_printable, is_title }
 import ./escaping { after_title, escaped_from, escaped_size, title_in }
 
-// `note` is the take's title. Either title may be empty.
+// `note` is the take's title, and cues.Kind says why it's called that. Either title may be empty.
 pub data Label { chapter: Text = "", note: Text = "" }
 
 // The most bytes of label text that a listener's player can hold.

@@ -3,7 +3,7 @@ part of label
 
 const ellipsis = "…"
 
-// Shortens the titles until the label's text fits. The note gets only what the chapter leaves.
+// Shortens the titles until the label's text fits. The take gets only what the chapter leaves.
 pub fn Label.fitted(self, capacity: Capacity) -> Label {
   // It fits the player, and nothing is cut that didn't have to be.
   claim text_of(result.chapter, result.note).size <= capacity
@@ -11,10 +11,10 @@ pub fn Label.fitted(self, capacity: Capacity) -> Label {
   claim if text_of(@chapter, "").size <= capacity { result.chapter == @chapter }
 
   claim result.titles() == @shown_in(capacity)
-  claim is_start_of(result.chapter, @chapter)
-  claim result.note.is_empty() or is_start_of(result.note, @note)
+  claim is_whole_or_cut(result.chapter, @chapter)
+  claim result.note.is_empty() or is_whole_or_cut(result.note, @note)
 
-  // A note is only ever shown beside the whole chapter title.
+  // A take is only ever shown beside the whole chapter title.
   claim result.note.is_empty() or result.chapter == @chapter
 
   room = capacity - opening.size - closing.size
@@ -30,24 +30,29 @@ pub fn Label.fitted(self, capacity: Capacity) -> Label {
   if is_lost { Label { chapter } } else { Label { chapter, note } }
 }
 
-// A title that's cut keeps all the characters that fit. A note goes only if nothing but an ellipsis
+// A title that's cut keeps all the characters that fit. A take goes only if nothing but an ellipsis
 // would be left of it.
 pub spec fn Label.shown_in(self, capacity: Capacity) -> Titles {
   opaque
 
   if text_of(@chapter, @note).size <= capacity { return @titles() }
-  spare = capacity - text_of(@chapter, "").size
-  if spare < 0 {
-    return Titles { chapter: cut_to(@chapter, capacity - text_of("", "").size) }
+  if text_of(@chapter, "").size > capacity {
+    return Titles { chapter: cut_to(@chapter, room_for_chapter(capacity)) }
   }
 
-  cut = cut_to(@note, spare - " | ".size)
+  cut = cut_to(@note, room_for_note(@chapter, capacity))
   Titles { chapter: @chapter.bytes, note: if cut == "…".bytes { [] } else { cut } }
+}
+
+spec fn room_for_chapter(capacity: Int) -> Int { capacity - text_of("", "").size }
+
+spec fn room_for_note(chapter: [u8], capacity: Int) -> Int {
+  capacity - text_of(chapter, "").size - " | ".size
 }
 
 // True if `shown` is the title, or its first whole code points and whole numbers and then an
 // ellipsis. All that may follow the ellipsis is the whole number at the title's end.
-spec fn is_start_of(shown: [u8], title: [u8]) -> Bool {
+spec fn is_whole_or_cut(shown: [u8], title: [u8]) -> Bool {
   shown == title
     or is_cut_with(shown, title, "…")
     or is_cut_with(shown, title, "…".bytes + number_of(title))
@@ -61,9 +66,9 @@ spec fn is_cut_with(shown: [u8], title: [u8], ending: [u8]) -> Bool {
 // Cuts between the characters that a reader sees, so an accent stays with its letter. The title's
 // number follows the ellipsis if there's room for both. The ellipsis is there even if nothing fits.
 fn shorten(title: Str, room: Size) -> Text {
-  claim is_start_of(result, title)
+  claim is_whole_or_cut(result, title)
   claim result.bytes == if escaped_size(title) <= room { title.bytes } else { cut_to(title, room) }
-  claim escaped_size(result) <= room or (room < 3 and result == "…")
+  claim escaped_size(result) <= room or (room < "…".size and result == "…")
 
   if escaping.fitting_size(title, room) == title.size { return title }
   number = last_number(title)
@@ -144,8 +149,8 @@ pub proof fn number_stays(label: Label, capacity: Capacity) {
   }
 
   size_of_text(label.chapter, "")
-  number_of_cut(label.chapter, capacity - 15)
-  number_of_cut(label.note, capacity - text_of(label.chapter, "").size - 3)
+  number_of_cut(label.chapter, room_for_chapter(capacity))
+  number_of_cut(label.note, room_for_note(label.chapter, capacity))
 }
 
 // However little room there is, a title never ends in any number but its own.
@@ -156,7 +161,7 @@ pub proof fn number_is_its_own(label: Label, capacity: Capacity) {
   claim number_of(shown.note).is_empty() or number_of(shown.note) == number_of(label.note)
 }
 
-// A chapter title is shown the same, whatever note goes with it.
+// A chapter title is shown the same, whatever take goes with it.
 pub proof fn note_never_shortens_chapter(a: Label, b: Label, capacity: Capacity) {
   require a.chapter == b.chapter
 
@@ -170,6 +175,6 @@ pub proof fn fitted_label_reads_back(label: Label, capacity: Capacity) {
   claim decode(label.fitted(capacity).encode()) == label.fitted(capacity)
 
   fitted = label.fitted(capacity)
-  start_is_title(fitted.chapter, label.chapter)
+  cut_is_title(fitted.chapter, label.chapter)
   label_reads_back(fitted)
 }

@@ -26,8 +26,8 @@ pub spec fn text_of(chapter: [u8], note: [u8]) -> [u8] {
 pub fn decode(bytes: [u8]) -> Label? {
   claim if is_plain_label(bytes) {
     result is some(found)
-      and found.chapter.bytes == title_in(bytes[13..]).trim()
-      and found.note.bytes == plain_note(after_title(bytes[13..])).trim()
+      and found.chapter.bytes == title_in(after_opening(bytes)).trim()
+      and found.note.bytes == plain_note(after_title(after_opening(bytes))).trim()
   }
 
   if cues.has_control_character(try bytes.utf8()) { return none }
@@ -57,11 +57,13 @@ pub fn decode(bytes: [u8]) -> Label? {
 // A label with at most one separator, and no other field.
 spec fn is_plain_label(text: [u8]) -> Bool {
   if not (is_printable(text) and text.starts_with("StreamTitle='")) { return false }
-  rest = after_title(text[13..])
-  is_utf8(title_in(text[13..]))
+  rest = after_title(after_opening(text))
+  is_utf8(title_in(after_opening(text)))
     and is_utf8(plain_note(rest))
     and (if rest is ['|', ..] { after_title(rest[1..]) } else { rest }) == "';".bytes
 }
+
+spec fn after_opening(text: [u8]) -> [u8] { text.strip_prefix("StreamTitle='") else text }
 
 spec fn plain_note(rest: [u8]) -> [u8] {
   if rest is ['|', ..] { title_in(rest[1..]) } else { [] }

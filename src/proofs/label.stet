@@ -5,7 +5,9 @@ part of label
 
 proof fn size_of_text(chapter: [u8], note: [u8]) {
   claim text_of(chapter, note).size
-    == 15 + escaped_size(chapter) + if note.is_empty() { 0 } else { 3 + escaped_size(note) }
+    == "StreamTitle='';".size
+      + escaped_size(chapter)
+      + if note.is_empty() { 0 } else { " | ".size + escaped_size(note) }
 
   escaping.size_is_right(chapter, 0)
 }
@@ -24,7 +26,7 @@ proof fn text_is_printable(chapter: [u8], note: [u8]) {
 
 // The spaces around the separator are read as part of the titles.
 proof fn text_comes_apart(chapter: [u8], note: [u8]) {
-  spec body = text_of(chapter, note)[13..]
+  spec body = after_opening(text_of(chapter, note))
   spec rest = after_title(body)
 
   claim text_of(chapter, note).starts_with("StreamTitle='")
@@ -64,16 +66,16 @@ pub proof fn shown_text_fits(label: Label, capacity: Capacity) {
   claim text_of(shown.chapter, shown.note).size <= capacity
 
   size_of_text(shown.chapter, shown.note)
-  cut_fits(label.chapter, capacity - 15)
-  cut_fits(label.note, capacity - text_of(label.chapter, "").size - 3)
+  cut_fits(label.chapter, room_for_chapter(capacity))
+  cut_fits(label.note, room_for_note(label.chapter, capacity))
 }
 
 proof fn cut_fits(title: Str, room: Int) {
   spec kept = kept_of(title, room)
   spec ending = ending_of(title, room)
 
-  claim escaped_size(cut_to(title, room)) <= max(room, 3)
-  claim room > 3 or cut_to(title, room) == "…".bytes
+  claim escaped_size(cut_to(title, room)) <= max(room, "…".size)
+  claim room > "…".size or cut_to(title, room) == "…".bytes
 
   escaping.longest_start_is_longest(title, max(room - ending.size, 0), kept.size)
   escaping.plain_end_adds_its_size(kept, ending)
@@ -83,17 +85,17 @@ proof fn number_of_cut(title: Str, room: Int) {
   spec cut = cut_to(title, room)
   spec number = number_of(title)
 
-  claim number_of(cut) == if 3 + number.size <= room { number } else { [] }
+  claim number_of(cut) == if "…".size + number.size <= room { number } else { [] }
 }
 
-proof fn start_is_title(shown: [u8], title: [u8]) {
-  require is_start_of(shown, title), is_title(title)
+proof fn cut_is_title(shown: [u8], title: [u8]) {
+  require is_whole_or_cut(shown, title), is_title(title)
 
   claim is_title(shown)
 
   if shown != title {
     number = if is_cut_with(shown, title, "…") { [] } else { number_of(title) }
-    kept = shown.size - 3 - number.size
+    kept = shown.size - "…".size - number.size
     cues.printable_cut(title, title.size - number.size)
     cues.printable_join(title[..kept], "…".bytes + number)
   }
