@@ -1,5 +1,5 @@
 // Reads what follows a stream's greeting, as it arrives.
-part proofs/stream
+part stream/walk, proofs/stream
 
 import io
 import system
@@ -44,63 +44,18 @@ pub fn peek_audio(edit input: io.Reader, interval: Interval, count: Size) -> Lis
     }
   }
 
-  var splitter = Splitter(interval), audio = List<u8>(), seen = 0
-  spec var taken: [u8] = []
-  while audio.size < count and input.fill(seen + 1) > seen {
-    invariant input.position() == start and splitter.interval == interval
-    invariant seen == taken.size and audio.size <= count
-    invariant framing.carries(taken, audio, interval, interval, splitter.room)
+  var walk = Walk(input, interval, count), audio = List<u8>(), seen: Size = 0
+  loop {
+    invariant input.name == (old input).name and input.end == (old input).end
+    invariant input.position() == start
+    invariant walk.is_sound(interval, count) and walk.start == start and audio == walk.passed.audio
     invariant every contents: List<u8> {
-      if is_reading(old input, contents) { taken.is_prefix_of(contents[start..]) }
+      if is_reading(old input, contents) { walk.is_in(contents, start + seen) }
     }
 
-    spec room = splitter.room
-    piece = splitter.next(input.buffered()[seen..], count - audio.size) else {
-      wanted = input.buffered().size + 1
-      if input.fill(wanted) >= wanted { continue }
-      proof cut_block_is_damage(audio, taken, interval, input.buffered()[seen..], count)
-      fail Damage.cut_short(audio.size)
-    }
-
-    bytes = input.buffered()[seen..seen + piece.size]
-    proof framing.parts_join(taken, bytes, interval, interval)
-    prove every contents: List<u8> {
-      if is_reading(old input, contents) { (taken + bytes).is_prefix_of(contents[start..]) }
-    }
-
-    match piece.content {
-      :audio => {
-        proof framing.audio_is_heard(bytes, [], interval, room)
-        audio.extend(bytes)
-      }
-      :block => {
-        text = framing.block_text(bytes)
-        if not text.is_empty() and label.decode(text) is none {
-          prove every contents: List<u8> {
-            if is_reading(old input, contents) { is_damaged(contents[start..], interval, count) }
-          } by {
-            bad_block_is_damage(audio, taken, interval, bytes, contents[start..], count)
-          }
-
-          fail Damage.not_a_label(audio.size)
-        }
-      }
-    }
-
-    spec taken = taken + bytes
-    seen += piece.size
+    size = walk.step(edit input, seen, part => if part is :audio(bytes) { audio.extend(bytes) })
+    seen += size else return audio
   }
-
-  prove every contents: List<u8> {
-    if is_reading(old input, contents) {
-      whole = audio_in(contents[start..], interval, interval)
-      audio == whole[..min(count, whole.size)]
-    }
-  } by {
-    framing.parts_join(taken, contents[start + seen..], interval, interval)
-  }
-
-  audio
 }
 
 // For the proofs, all that has been passed on.
@@ -110,7 +65,7 @@ pub spec data Passed { audio: List<u8> = [], cues: List<Cue> = [] }
 // bytes have probably been lost, and then audio can no longer be told from labels.
 //
 // Given an `end`, it returns after that much audio, without waiting for a block that's there.
-pub fn each_part<E>(
+pub inline fn each_part<E>(
   edit input: io.Reader,
   interval: Interval,
   end: Size?,
@@ -135,96 +90,20 @@ pub fn each_part<E>(
     }
   }
 
-  var splitter = Splitter(interval), showing = Label {}, position: Size = 0
-  var passed: ProofOnly<Passed> = proof_only(Passed {})
-  spec var taken: [u8] = []
-  proof nothing_is_read(interval)
-  while position != end and input.fill(1) > 0 {
+  var walk = Walk(input, interval, end)
+  loop {
     invariant input.name == (old input).name and input.end == (old input).end
-    invariant splitter.interval == interval and position == passed.audio.size
-    invariant input.position() == start + taken.size
+    invariant walk.is_sound(interval, end) and walk.start == start
     invariant every contents: List<u8> {
-      if is_reading(old input, contents) { taken.is_prefix_of(contents[start..]) }
+      if is_reading(old input, contents) { walk.is_in(contents, input.position()) }
     }
 
-    invariant has_read(passed, taken, interval, splitter.room, showing)
-    invariant is_before(position - 1, end) and is_before(position + splitter.room - interval, end)
-
-    spec room = splitter.room
-    piece = splitter.next(input.buffered(), end.map(at => at - position)) else {
-      handle(:pause)
-      wanted = input.buffered().size + 1
-      if input.fill(wanted) >= wanted { continue }
-      proof cut_block_is_damage(passed.audio, taken, interval, input.buffered(), end)
-      prove every contents: List<u8> {
-        if is_reading(old input, contents) { contents[start..] == taken + input.buffered() }
-      }
-
-      fail Damage.cut_short(position)
-    }
-
-    bytes = input.buffered()[..piece.size]
-    match piece.content {
-      :audio => {
-        proof audio_is_read(passed, taken, interval, room, showing, bytes)
-        pass_on(:audio(bytes), handle, edit passed)
-        position += bytes.size
-      }
-      :block => {
-        text = framing.block_text(bytes)
-        proof if text.is_empty() { block_is_read(passed, taken, interval, showing, bytes, []) }
-        if not text.is_empty() {
-          next = label.decode(text) else {
-            prove every contents: List<u8> {
-              if is_reading(old input, contents) { is_damaged(contents[start..], interval, end) }
-            } by {
-              bad_block_is_damage(passed.audio, taken, interval, bytes, contents[start..], end)
-            }
-
-            fail Damage.not_a_label(position)
-          }
-
-          changes = showing.cues_to(next, position)
-          proof block_is_read(passed, taken, interval, showing, bytes, changes)
-          spec earlier = passed
-          for i, cue in changes {
-            invariant passed.audio == earlier.audio and passed.cues == earlier.cues + changes[..i]
-
-            pass_on(:cue(cue), handle, edit passed)
-          }
-
-          showing = next
-        }
-      }
-    }
-
-    spec taken = taken + bytes
-    input.skip(piece.size)
+    size = walk.step(edit input, 0, handle) else break
+    input.skip(size)
     if input.buffered().is_empty() { handle(:pause) }
   }
 
-  prove every contents: List<u8> {
-    if is_reading(old input, contents) { is_all_of(passed, contents[start..], interval, end) }
-  } by {
-    all_is_read(passed, taken, interval, splitter.room, showing, contents[start..], end)
-  }
-
-  passed
-}
-
-// All audio and cues go to `handle` from here, so that `passed` is a true record of them.
-fn pass_on<E>(part: Part, handle: fn(Part) fails E, edit passed: ProofOnly<Passed>) {
-  // A cue comes right after the audio that precedes it.
-  proved require if part is :cue(cue) { cue.at == passed.audio.size }
-
-  handle(part)
-  passed = proof_only(
-    match part {
-      :audio(bytes) => Passed { ..passed, audio: passed.audio + bytes }
-      :cue(cue) => Passed { ..passed, cues: passed.cues + [cue] }
-      :pause => passed
-    }
-  )
+  walk.passed
 }
 
 // True if these are the input's bytes, as far as every read of it can tell.
@@ -254,6 +133,8 @@ pub spec fn notices_before(stream: [u8], interval: Int, end: Size?) -> [Notice] 
 
 // The cues up to each label's position make that label, and each cue is at a label.
 pub spec fn rebuilds(list: [Cue], notices: [Notice]) -> Bool {
+  opaque
+
   (every notice in notices { reads_as(notice.text, asked_for(list, notice.at)) })
     and every cue in list {
       any notice in notices { notice.at == cue.at }

@@ -9,7 +9,7 @@ import ./output { Step }
 import ./plan { Plan }
 import ./schedule { Outcome }
 import ./span { Cutter, Span }
-import ./stream { is_reading, rebuilds }
+import ./stream { Passed, is_reading, rebuilds }
 import ./tag
 import ./weaver { Weaver }
 
@@ -92,12 +92,15 @@ pub fn extract(
     }
   }
 
-  var sent: Sent = proof_only([])
+  var sent: Sent = proof_only([]), listed: ProofOnly<List<Cue>> = proof_only([])
   passed = stream.each_part(edit input, interval, none, part => {
-    if part is :cue(cue) { send(cue.line(), write, edit sent) }
+    invariant sent == listed.flat_map(cue => cues.line_of(cue))
+
+    if part is :cue(cue) { send_cue(cue, write, edit sent, edit listed) }
     if part is :pause { write(:pause) }
   })
 
+  prove listed == passed.cues
   Extracted { cues: proof_only(passed.cues), sent }
 }
 
@@ -142,15 +145,63 @@ pub fn respace(
     }
   }
 
-  var tag_length: Size = 0
-  if request.has_time() {
-    tag_length = tag.length(stream.peek_audio(edit input, from, tag.header_size))
+  span = span_in(edit input, from, request)
+  var weaver = Weaver(to, capacity, span), sent: Sent = proof_only([])
+  _ = reweave(edit input, from, edit weaver, write, edit sent)
+  send(weaver.finish(), write, edit sent)
+  extent = request.extent(span.start, weaver.file_position())
+  Woven { outcomes: weaver.outcomes(), extent, span: proof_only(span), sent }
+}
+
+// The span that's asked for of a stream's audio. It leaves the stream to be read again.
+fn span_in(edit input: io.Reader, interval: Interval, request: Request) -> Span {
+  spec start = (old input).position()
+
+  claim never uses files except [files.read]
+  claim input.name == (old input).name
+    and input.end == (old input).end
+    and input.position() == start
+  claim every contents: List<u8> {
+    if succeeds and is_reading(old input, contents) {
+      request.is_for(result, tag.length(audio_in(contents[start..], interval, interval)), [])
+    }
   }
 
-  span = request.span(tag_length)
+  if not request.has_time() { return request.span(0) }
+  request.span(tag.length(stream.peek_audio(edit input, interval, tag.header_size)))
+}
 
-  var weaver = Weaver(to, capacity, span), cutter = Cutter(span), sent: Sent = proof_only([])
-  passed = stream.each_part(edit input, from, span.end, part => {
+// Gives a new weaver the stream's cues and its span of the audio, and sends what it makes of them.
+// The two claims are kept apart because a proof that follows the closure is slow with the second.
+fn reweave(
+  edit input: io.Reader,
+  interval: Interval,
+  edit weaver: Weaver,
+  write: fn(Step) fails io.Error,
+  edit sent: Sent,
+) -> ProofOnly<Passed> {
+  spec empty_plan = (old weaver).plan()
+
+  proved require weaver.schedule.cues == [] and weaver.audio == [] and sent == weaver.written
+
+  claim never uses files except [files.read, write]
+  claim if succeeds {
+    weaver.plan() == Plan { ..empty_plan, cues: result.cues }
+      and weaver.audio == empty_plan.span.of(result.audio)
+      and sent == weaver.written
+  }
+
+  claim every contents: List<u8> {
+    if succeeds and is_reading(old input, contents) {
+      received = contents[(old input).position()..]
+      empty_plan.span.of(result.audio) == empty_plan.span.of(audio_in(received, interval, interval))
+        and rebuilds(result.cues, stream.notices_before(received, interval, empty_plan.span.end))
+    }
+  }
+
+  span = weaver.schedule.span
+  var cutter = Cutter(span)
+  passed = stream.each_part(edit input, interval, span.end, part => {
     invariant sent == weaver.written and weaver.audio == cutter.kept
 
     match part {
@@ -161,15 +212,24 @@ pub fn respace(
   })
 
   prove cutter.audio == passed.audio and weaver.schedule.cues == passed.cues
-  send(weaver.finish(), write, edit sent)
-  extent = request.extent(span.start, weaver.file_position())
-  Woven { outcomes: weaver.outcomes(), extent, span: proof_only(span), sent }
+  passed
 }
 
 // All bytes go to `write` from here, so that `sent` is a true record of them.
 fn send(bytes: [u8], write: fn(Step) fails io.Error, edit sent: Sent) {
   write(:bytes(bytes))
   sent = proof_only(sent + bytes)
+}
+
+// For the proofs, `listed` is a record of the cues that have been sent.
+fn send_cue(
+  cue: Cue,
+  write: fn(Step) fails io.Error,
+  edit sent: Sent,
+  edit listed: ProofOnly<List<Cue>>,
+) {
+  send(cue.line(), write, edit sent)
+  listed = proof_only(listed + [cue])
 }
 
 // It's the stream and the report that the plan calls for, given the whole file's audio.

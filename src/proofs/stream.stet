@@ -1,5 +1,32 @@
-// The invariant of each_part's loop, and a lemma for each way through it or peek_audio's.
+// What's known of a Walk, and a lemma for each way that it can go on or end.
 part of stream
+
+// It has passed just what the bytes that it has taken hold, and none of that is past the end.
+spec fn Walk.is_sound(self, interval: Int, end: Size?) -> Bool {
+  @splitter.interval == interval
+    and @end == end
+    and @position == @passed.audio.size
+    and is_before(@position - 1, end)
+    and has_read(@passed, @taken, interval, @splitter.room, @showing)
+    and has_no_late_label(@taken, interval, end)
+}
+
+// True if it has taken just the input's contents from its start up to `position`.
+spec fn Walk.is_in(self, contents: [u8], position: Int) -> Bool {
+  0 <= @start <= contents.size
+    and position == @start + @taken.size
+    and @taken.is_prefix_of(contents[@start..])
+}
+
+spec fn Walk.is_at_block(self) -> Bool {
+  @is_sound(@splitter.interval, @end) and @splitter.room == 0 and is_before(@position, @end)
+}
+
+spec fn has_no_late_label(taken: [u8], interval: Int, end: Size?) -> Bool {
+  opaque
+
+  every notice in notices_in(taken, interval, interval, 0) { is_before(notice.at, end) }
+}
 
 // `passed` is all of the bytes that have been `taken`, which end `room` bytes before a block.
 spec fn has_read(passed: Passed, taken: [u8], interval: Int, room: Int, showing: Label) -> Bool {
@@ -14,85 +41,59 @@ spec fn has_read(passed: Passed, taken: [u8], interval: Int, room: Int, showing:
     and every notice in notices { notice.at <= passed.audio.size + room - interval }
 }
 
-proof fn nothing_is_read(interval: Interval) {
-  claim has_read(Passed {}, [], interval, interval, Label {})
-}
+proof fn audio_is_read(walk: Walk, audio: [u8]) {
+  spec interval = walk.splitter.interval
+  spec room = walk.splitter.room
+  spec passed = Passed { ..walk.passed, audio: walk.passed.audio + audio }
 
-proof fn audio_is_read(
-  passed: Passed,
-  taken: [u8],
-  interval: Int,
-  room: Int,
-  showing: Label,
-  audio: [u8],
-) {
-  require has_read(passed, taken, interval, room, showing), audio.size <= room
+  require walk.is_sound(interval, walk.end), audio.size <= room
 
-  claim has_read(
-    Passed { ..passed, audio: passed.audio + audio },
-    taken + audio,
-    interval,
-    room - audio.size,
-    showing,
-  )
+  claim has_read(passed, walk.taken + audio, interval, room - audio.size, walk.showing)
+  claim has_no_late_label(walk.taken + audio, interval, walk.end)
 
-  framing.parts_join(taken, audio, interval, interval)
-  framing.notices_join(taken, audio, interval, interval, 0)
+  framing.parts_join(walk.taken, audio, interval, interval)
+  framing.notices_join(walk.taken, audio, interval, interval, 0)
   framing.audio_is_heard(audio, [], interval, room)
-  framing.audio_has_no_notices(audio, interval, room, passed.audio.size)
+  framing.audio_has_no_notices(audio, interval, room, walk.position)
 }
 
-proof fn block_is_read(
-  passed: Passed,
-  taken: [u8],
-  interval: Int,
-  showing: Label,
-  block: [u8],
-  changes: [Cue],
-) {
+proof fn block_is_read(walk: Walk, block: [u8], changes: [Cue]) {
+  spec interval = walk.splitter.interval
   spec text = framing.unpadded(block[1..])
+  spec passed = Passed { ..walk.passed, cues: walk.passed.cues + changes }
+  spec next = walk.showing.after(changes)
 
-  require framing.is_block(block), has_read(passed, taken, interval, 0, showing)
-  require if text.is_empty() { changes.is_empty() } else { reads_as(text, showing.after(changes)) }
-  require every cue in changes { cue.at == passed.audio.size }
+  require framing.is_block(block), walk.is_at_block()
+  require if text.is_empty() { changes.is_empty() } else { reads_as(text, next) }
+  require every cue in changes { cue.at == walk.position }
 
-  claim has_read(
-    Passed { ..passed, cues: passed.cues + changes },
-    taken + block,
-    interval,
-    interval,
-    showing.after(changes),
-  )
+  claim has_read(passed, walk.taken + block, interval, interval, next)
+  claim has_no_late_label(walk.taken + block, interval, walk.end)
 
-  framing.parts_join(taken, block, interval, interval)
-  framing.notices_join(taken, block, interval, interval, 0)
+  framing.parts_join(walk.taken, block, interval, interval)
+  framing.notices_join(walk.taken, block, interval, interval, 0)
   if not text.is_empty() {
-    rebuilds_one_more(passed.cues, changes, notices_in(taken, interval, interval, 0), Notice {
-      at: passed.audio.size,
-      text,
-    })
+    notices = notices_in(walk.taken, interval, interval, 0)
+    rebuilds_one_more(walk.passed.cues, changes, notices, Notice { at: walk.position, text })
   }
 }
 
-proof fn all_is_read(
-  passed: Passed,
-  taken: [u8],
-  interval: Int,
-  room: Int,
-  showing: Label,
-  whole: [u8],
-  end: Size?,
-) {
-  require has_read(passed, taken, interval, room, showing), taken.is_prefix_of(whole)
-  require is_before(passed.audio.size - 1, end), is_before(passed.audio.size + room - interval, end)
-  require taken == whole or not is_before(passed.audio.size, end)
+proof fn all_is_read(walk: Walk) {
+  spec interval = walk.splitter.interval
 
-  claim is_all_of(passed, whole, interval, end)
+  require walk.is_sound(interval, walk.end)
 
-  rest = whole[taken.size..]
-  framing.parts_join(taken, rest, interval, interval)
-  framing.notices_join(taken, rest, interval, interval, 0)
-  notices_come_later(rest, interval, room, passed.audio.size)
+  claim every whole: [u8] {
+    if walk.taken == whole
+        or (walk.taken.is_prefix_of(whole) and not is_before(walk.position, walk.end)) {
+      is_all_of(walk.passed, whole, interval, walk.end)
+    }
+  } by {
+    rest = whole[walk.taken.size..]
+    framing.parts_join(walk.taken, rest, interval, interval)
+    framing.notices_join(walk.taken, rest, interval, interval, 0)
+    notices_come_later(rest, interval, walk.splitter.room, walk.position)
+  }
 }
 
 proof fn notices_come_later(stream: [u8], interval: Int, room: Int, position: Int) {
@@ -108,33 +109,33 @@ proof fn notices_come_later(stream: [u8], interval: Int, room: Int, position: In
   }
 }
 
-proof fn cut_block_is_damage(audio: [u8], taken: [u8], interval: Int, rest: [u8], end: Size?) {
-  require framing.carries(taken, audio, interval, interval, 0), is_before(audio.size, end)
-  require 1 <= rest.size <= 16 * Int(rest[0])
+proof fn cut_block_is_damage(walk: Walk, rest: [u8]) {
+  spec interval = walk.splitter.interval
 
-  claim is_damaged(taken + rest, interval, end)
+  require walk.is_at_block(), 1 <= rest.size <= 16 * Int(rest[0])
 
-  framing.parts_join(taken, rest, interval, interval)
+  claim is_damaged(walk.taken + rest, interval, walk.end)
+
+  framing.parts_join(walk.taken, rest, interval, interval)
 }
 
-proof fn bad_block_is_damage(
-  audio: [u8],
-  taken: [u8],
-  interval: Int,
-  block: [u8],
-  whole: [u8],
-  end: Size?,
-) {
+// A block that isn't a label is damage, whatever follows it.
+proof fn bad_block_is_damage(walk: Walk, block: [u8]) {
+  spec interval = walk.splitter.interval
   spec text = framing.unpadded(block[1..])
 
-  require framing.is_block(block), framing.carries(taken, audio, interval, interval, 0)
-  require (taken + block).is_prefix_of(whole), not text.is_empty(), reads_as(text, none)
-  require is_before(audio.size, end)
+  require framing.is_block(block), walk.is_at_block()
 
-  claim is_damaged(whole, interval, end)
-
-  rest = whole[taken.size..]
-  framing.notices_join(taken, rest, interval, interval, 0)
+  claim every whole: [u8] {
+    if (walk.taken + block).is_prefix_of(whole) and not text.is_empty() and reads_as(text, none) {
+      is_damaged(whole, interval, walk.end)
+    }
+  } by {
+    rest = whole[walk.taken.size..]
+    framing.notices_join(walk.taken, rest, interval, interval, 0)
+    prove rest[1..block.size] == block[1..]
+    prove notices_in(rest, interval, 0, walk.position).first() == Notice { at: walk.position, text }
+  }
 }
 
 proof fn rebuilds_one_more(list: [Cue], changes: [Cue], notices: [Notice], latest: Notice) {
