@@ -1,6 +1,7 @@
 // The command line: its options, its files and its exit codes.
 import cli
 import io
+import system { Stat }
 import unix { Stderr }
 import ./bitrate { Bitrate }
 import ./cues
@@ -8,11 +9,11 @@ import ./excerpt { Extent }
 import ./framing { Interval }
 import ./greeting { Greeting }
 import ./label { Capacity }
-import ./output
+import ./output { Step }
 import ./report
 import ./schedule { Outcome }
 import ./stream
-import ./transfer
+import ./transfer { Woven }
 
 // Weaves chapter and take labels into an audio stream. AUDIO or STREAM may be - for standard input.
 type Command =
@@ -63,47 +64,18 @@ Weave is cli.Cli {
 claim never uses files except [files.read, output.write_to]
 
 fn weave(audio: Path?, cue_list: Path, options: Weave) {
-  out = options.out?.path()
-  refuse_overwrite(audio, out)
-  refuse_overwrite(cue_list, out)
-  if io.is_same_file(audio else "/dev/stdin", cue_list) {
-    fail cli.invalid("titleweave", "the audio and the cue list are the same file or pipe")
-  }
-
-  if options.chapter is not none and (options.from is not none or options.to is not none) {
-    fail cli.invalid("titleweave", "--chapter can't go with --from or --to")
-  }
-
+  refuse_clashes(audio, cue_list, options)
   entries = cues.parse(io.read(cue_list), options.bitrate)
   request = match options.chapter {
     some(title) => excerpt.chapter(title, entries)
     none => excerpt.between(options.from, options.to, options.bitrate)
   }
 
-  var input = io.reader_or_stdin(audio), outcomes = List<Outcome>(), extent: Extent? = none
-  output.write_to(out, write => {
-    write(:bytes(Greeting(options.interval, options.bitrate).encode()))
-    write(:pause)
-    woven =
-      transfer.weave(edit input, entries, request, options.interval, options.label_bytes, write)
-    (outcomes, extent) = (woven.outcomes, woven.extent)
+  var input = io.reader_or_stdin(audio)
+  new_greeting = Greeting(options.interval, options.bitrate)
+  write_stream(options.out?.path(), new_greeting, options.bitrate, write => {
+    transfer.weave(edit input, entries, request, options.interval, options.label_bytes, write)
   })
-
-  print_report(outcomes, options.bitrate, extent)
-}
-
-fn extract(source: Path?, out: Path?) {
-  refuse_overwrite(source, out)
-  var input = io.reader_or_stdin(source)
-  interval = greeting.read(edit input).interval
-  output.write_to(out, write => { _ = transfer.extract(edit input, interval, write) })
-}
-
-fn strip(source: Path?, out: Path?) {
-  refuse_overwrite(source, out)
-  var input = io.reader_or_stdin(source)
-  interval = greeting.read(edit input).interval
-  output.write_to(out, write => { _ = transfer.strip(edit input, interval, write) })
 }
 
 fn respace(source: Path?, options: Respace) {
@@ -112,12 +84,8 @@ fn respace(source: Path?, options: Respace) {
   var input = io.reader_or_stdin(source)
   received = greeting.read(edit input)
   request = excerpt.between(options.from, options.to, received.rate())
-  new_greeting = Greeting { ..received, interval: options.interval }.encode()
-  var outcomes = List<Outcome>(), extent: Extent? = none
-  output.write_to(out, write => {
-    write(:bytes(new_greeting))
-    write(:pause)
-    woven = transfer.respace(
+  write_stream(out, Greeting { ..received, interval: options.interval }, received.rate(), write => {
+    transfer.respace(
       edit input,
       request,
       received.interval,
@@ -125,10 +93,42 @@ fn respace(source: Path?, options: Respace) {
       options.label_bytes,
       write,
     )
+  })
+}
+
+// What `extract` or `strip` keeps of a stream.
+type Wanted = cues | audio
+
+fn take_apart(source: Path?, out: Path?, wanted: Wanted) {
+  refuse_overwrite(source, out)
+  var input = io.reader_or_stdin(source)
+  interval = greeting.read(edit input).interval
+  output.write_to(out, write => match wanted {
+    :cues => { _ = transfer.extract(edit input, interval, write) }
+    :audio => { _ = transfer.strip(edit input, interval, write) }
+  })
+}
+
+// Sends the greeting at once, and then what `body` writes. The report follows once that's saved.
+fn write_stream<E>(
+  out: Path?,
+  new_greeting: Greeting,
+  rate: Bitrate?,
+  body: fn(fn(Step) fails io.Error) -> Woven fails E | io.Error,
+) {
+  // A greeting that's too long is refused before the output is opened.
+  start = new_greeting.encode()
+
+  // The library's save returns nothing from its closure, so the results come out by these.
+  var outcomes = List<Outcome>(), extent: Extent? = none
+  output.write_to(out, write => {
+    write(:bytes(start))
+    write(:pause)
+    woven = body(write)
     (outcomes, extent) = (woven.outcomes, woven.extent)
   })
 
-  print_report(outcomes, received.rate(), extent)
+  print_report(outcomes, rate, extent)
 }
 
 // Unlike `io.print_error`, this fails if the text is lost. A reader such as `head` may stop early.
@@ -139,21 +139,39 @@ fn print_report(outcomes: [Outcome], rate: Bitrate?, extent: Extent?) {
   }
 }
 
+// Refuses the files and options of `weave` that can't go together, before anything is opened.
+fn refuse_clashes(audio: Path?, cue_list: Path, options: Weave) {
+  refuse_overwrite(audio, options.out?.path())
+  refuse_overwrite(cue_list, options.out?.path())
+  if common_file(audio else "/dev/stdin", cue_list) is not none {
+    fail cli.invalid("titleweave", "the audio and the cue list are the same file or pipe")
+  }
+
+  if options.chapter is not none and (options.from is not none or options.to is not none) {
+    fail cli.invalid("titleweave", "--chapter can't go with --from or --to")
+  }
+}
+
 // A shell may have redirected either standard stream to the other's file. Only a regular file can
 // be harmed, so a terminal or a socket may be both.
 fn refuse_overwrite(input: Path?, out: Path?) {
-  source = io.stat(input else "/dev/stdin") else return
-  target = io.stat(out else "/dev/stdout") else return
-  if source.kind is :file and source.is_same_file(target) {
+  if common_file(input else "/dev/stdin", out else "/dev/stdout") is some(both)
+      and both.kind is :file {
     fail cli.invalid("titleweave", "the output is one of the inputs")
   }
+}
+
+// The file, pipe or device that both paths lead to. It's none if they differ, or one is missing.
+fn common_file(first: Path, second: Path) -> Stat? {
+  found = try io.stat(first)
+  if found.is_same_file(try io.stat(second)) { found } else { none }
 }
 
 fn run() {
   match cli.read<Command>("titleweave") {
     :weave(audio, cue_list, options) => weave(audio.path(), cue_list.path(), options)
-    :extract(source, options) => extract(source.path(), options.out?.path())
-    :strip(source, options) => strip(source.path(), options.out?.path())
+    :extract(source, options) => take_apart(source.path(), options.out?.path(), :cues)
+    :strip(source, options) => take_apart(source.path(), options.out?.path(), :audio)
     :respace(source, options) => respace(source.path(), options)
   }
 }

@@ -122,12 +122,11 @@ pub fn strip(edit input: io.Reader, interval: Interval, write: fn(Step) fails io
   sent
 }
 
-// `from` is the interval of the stream that's read, and `to` of the one that's written.
 pub fn respace(
   edit input: io.Reader,
   request: Request,
-  from: Interval,
-  to: Interval,
+  old_interval: Interval,
+  new_interval: Interval,
   capacity: Capacity,
   write: fn(Step) fails io.Error,
 ) -> Woven {
@@ -138,16 +137,19 @@ pub fn respace(
     if succeeds and is_reading(old input, contents) {
       received = contents[(old input).position()..]
       list = result.outcomes.map(outcome => outcome.cue)
-      audio = audio_in(received, from, from)
+      audio = audio_in(received, old_interval, old_interval)
       request.is_for(result.span, tag.length(audio), [])
-        and rebuilds(list, stream.notices_before(received, from, result.span.end))
-        and result.is_for(Plan { cues: list, interval: to, capacity, span: result.span }, audio)
+        and rebuilds(list, stream.notices_before(received, old_interval, result.span.end))
+        and result.is_for(
+          Plan { cues: list, interval: new_interval, capacity, span: result.span },
+          audio,
+        )
     }
   }
 
-  span = span_in(edit input, from, request)
-  var weaver = Weaver(to, capacity, span), sent: Sent = proof_only([])
-  _ = reweave(edit input, from, edit weaver, write, edit sent)
+  span = span_in(edit input, old_interval, request)
+  var weaver = Weaver(new_interval, capacity, span), sent: Sent = proof_only([])
+  _ = reweave(edit input, old_interval, edit weaver, write, edit sent)
   send(weaver.finish(), write, edit sent)
   extent = request.extent(span.start, weaver.file_position())
   Woven { outcomes: weaver.outcomes(), extent, span: proof_only(span), sent }
