@@ -203,6 +203,19 @@ test "respace waits for nothing past the end, but for the ten bytes that a time 
   })
 }
 
+test "damage past the end but among the first ten bytes is refused only for a time" with scenarios {
+  input = greeting_for(4, rate_8) + "abcd\u{0}efgh\u{1}not a label.....ijkl\u{0}"
+  with_tool(() => {
+    expect run_command("respace - --interval 4 --to 0:00.002 -o new", input: input)
+      == refusal(1, "the block after 8 bytes of audio isn't a UTF-8 StreamTitle label")
+    expect read_file("new") is none
+
+    ended = run_command("respace - --interval 4 --to 2", input: input)
+    expect ended.exit_code == 0 and ended.stdout == greeting_for(4, rate_8) + "ab"
+    expect ended.stderr.starts_with("excerpt from 0 to 2\n")
+  })
+}
+
 test "an excerpt has the stream and the results of one that's cut by hand" (
   marks: List<Mark>,
   cut: Cut,

@@ -106,6 +106,22 @@ test "a numbered title that just fits is whole, and only a last number is kept" 
   })
 }
 
+test "titles that differ only before their last number may shorten alike" with scenarios {
+  list = """
+    0 chapter The Adventure of the Speckled Band, Part 1 of 4
+    20 chapter The Adventure of the Speckled Band, Part 2 of 4
+    """
+  with_book(() => {
+    write_file("cues", list)
+    ended = run_command("weave book cues --interval 16 --label-bytes 48")
+    expect ended.exit_code == 0 and ended.stderr.contains("unchanged")
+    expect ended.stdout
+      == greeting_for(16)
+        + "abcdefghijklmnop{block("The Adventure of the Speckle… 4")}"
+        + "qrstuvwxyz012345\u{0}6789ABCDEFGHIJKL\u{0}"
+  })
+}
+
 test "the cut before a number splits no character and no escape" with scenarios {
   list = """
     0 chapter Le vieux cafe\u{301} du port 10

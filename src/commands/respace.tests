@@ -19,6 +19,19 @@ test "respace moves each label to the next block, and reports what that costs" w
   })
 }
 
+test "respace gives another program's labels our separator and escapes" with scenarios {
+  input = "HTTP/1.0 200 OK\nicy-name: Radio\nContent-Length: 99\nIcy-MetaInt:8\n\n"
+    + "abcdefgh{block(`AC\DC|Live';StreamUrl='x`)}ijklmnop{block("Take 2: 'slow'; again")}"
+    + "qrstuvwx\u{0}yz"
+  with_tool(() => {
+    ended = run_command("respace - --interval 12", input: input)
+    expect ended.exit_code == 0
+    expect ended.stdout
+      == "HTTP/1.0 200 OK\r\nicy-name: Radio\r\nicy-metaint: 12\r\n\r\n"
+        + "abcdefghijkl{block(`AC\\DC | Live`)}mnopqrstuvwx{block(`Take 2: 'slow'\; again`)}yz"
+  })
+}
+
 test "respacing keeps the audio, and is the same as extracting and weaving" (
   recording: Recording,
   first: SmallInterval,

@@ -1,12 +1,24 @@
 // Taking a stream apart, even one that is cut off or damaged.
 import server/scenarios { CommandResult, read_file, read_file_bytes, run_command }
 import ../main { audio, refusal, run_slowly, with_tool, woven }
+import ../wire { block, greeting_for }
 
 test "strip restores the audio, and extract lists the labels" with scenarios {
   with_tool(() => {
     expect run_command("strip woven") == CommandResult { stdout: audio }
     expect run_command("extract -", input: woven)
       == CommandResult { stdout: "4 chapter A\n12 take 2\n" }
+  })
+}
+
+test "extract undoes escapes, and lists a title that's cleared" with scenarios {
+  chapter = `AC\\DC \| 'live'\; 1`
+  input = greeting_for(8)
+    + "abcdefgh{block(chapter + ` | a\|b`)}ijklmnop\u{0}qrstuvwx{block(chapter)}"
+    + "yz012345{block(chapter + " | Take 2")}6789ABCD{block("")}EFGHIJKL\u{0}"
+  stdout = `8 chapter AC\DC | 'live'; 1` + "\n8 take a|b\n24 take\n32 take Take 2\n40 chapter\n"
+  with_tool(() => {
+    expect run_command("extract -", input: input) == CommandResult { stdout }
   })
 }
 
@@ -23,6 +35,15 @@ test "a stream may end before a block, but not inside one" with scenarios {
     expect run_command("strip - -o audio", input: start + "\u{1}Stream")
       == refusal(1, "the stream ends inside the block after 2 bytes of audio")
     expect read_file("audio") == audio
+  })
+}
+
+test "a stream that ends inside a later block leaves no new file" with scenarios {
+  input = greeting_for(8) + "abcdefgh\u{0}ijklmnop\u{2}StreamTitle="
+  with_tool(() => {
+    expect run_command("strip - -o new", input: input)
+      == refusal(1, "the stream ends inside the block after 16 bytes of audio")
+    expect read_file("new") is none
   })
 }
 

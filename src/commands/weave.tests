@@ -57,6 +57,32 @@ test "weave takes times, and reports lateness in seconds, as the README shows" w
   })
 }
 
+test "crowded, tied and repeated cues are settled in a list from Windows" with scenarios {
+  list = "\u{feff}# Proof 3\r\n\r\n1 chapter One\r\n5 chapter Two\r\n20 take B\r\n20 take A\r\n"
+    + "30 take A\r\n40 take Slate\r\n40 chapter Three\r\n"
+  with_book(() => {
+    write_file("cues", list)
+    ended = run_command("weave book cues --interval 12")
+    expect ended.exit_code == 0 and ended.stderr.contains("unchanged  take A\n")
+    expect ended.stdout
+      == greeting_for(12)
+        + "abcdefghijkl{block("Two")}mnopqrstuvwx{block("Two | A")}"
+        + "yz0123456789\u{0}ABCDEFGHIJKL{block("Three | Slate")}"
+  })
+}
+
+test "a time between two bytes goes to the later one, at a rate with a fraction" with scenarios {
+  with_book(() => {
+    write_file("cues", "0:00.091 chapter One\n0:00.092 take Take 1\n")
+    ended = run_command("weave book cues --interval 8 --bitrate 0.7")
+    expect ended.exit_code == 0
+    expect ended.stdout
+      == greeting_for(8, "icy-br: 0.7\r\n")
+        + "abcdefgh{block("One")}ijklmnop{block("One | Take 1")}"
+        + "qrstuvwx\u{0}yz012345\u{0}6789ABCD\u{0}EFGHIJKL\u{0}"
+  })
+}
+
 test "a player that follows the stream shows what the cue list asks for" (
   recording: Recording,
   interval: SmallInterval,
