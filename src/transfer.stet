@@ -94,7 +94,7 @@ pub fn extract(
 
   var sent: Sent = proof_only([]), listed: ProofOnly<List<Cue>> = proof_only([])
   passed = stream.each_part(edit input, interval, none, part => {
-    invariant sent == listed.flat_map(cue => cues.line_of(cue))
+    invariant sent == lines_of(listed)
 
     if part is :cue(cue) { send_cue(cue, write, edit sent, edit listed) }
     if part is :pause { write(:pause) }
@@ -230,8 +230,17 @@ fn send_cue(
   edit sent: Sent,
   edit listed: ProofOnly<List<Cue>>,
 ) {
+  claim if succeeds { listed == old listed + [cue] }
+  claim if succeeds and old sent == lines_of(old listed) { sent == lines_of(listed) }
+
   send(cue.line(), write, edit sent)
   listed = proof_only(listed + [cue])
+}
+
+spec fn lines_of(list: [Cue]) -> [u8] {
+  opaque
+
+  list.flat_map(cue => cues.line_of(cue))
 }
 
 // It's the stream and the report that the plan calls for, given the whole file's audio.

@@ -38,6 +38,8 @@ inline fn Walk.step<E>(
   proved require @is_sound(@splitter.interval, @end)
 
   claim never uses files except [files.read, handle]
+  claim input.name == (old input).name and input.end == (old input).end
+  claim input.position() == (old input).position()
   claim if succeeds { @is_sound(interval, old @end) and @start == old @start }
   claim every contents: List<u8> {
     if succeeds and is_reading(old input, contents) and (old self).is_in(contents, unread_at) {
