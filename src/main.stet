@@ -73,9 +73,11 @@ fn weave(audio: Path?, cue_list: Path, options: Weave) {
 
   var input = io.reader_or_stdin(audio)
   new_greeting = Greeting(options.interval, options.bitrate)
-  write_stream(options.out?.path(), new_greeting, options.bitrate, write => {
+  results = write_stream(options.out?.path(), new_greeting, write => {
     transfer.weave(edit input, entries, request, options.interval, options.label_bytes, write)
   })
+
+  print_report(results, options.bitrate)
 }
 
 fn respace(source: Path?, options: Respace) {
@@ -84,7 +86,7 @@ fn respace(source: Path?, options: Respace) {
   var input = io.reader_or_stdin(source)
   received = greeting.read(edit input)
   request = excerpt.between(options.from, options.to, received.rate())
-  write_stream(out, Greeting { ..received, interval: options.interval }, received.rate(), write => {
+  results = write_stream(out, Greeting { ..received, interval: options.interval }, write => {
     transfer.respace(
       edit input,
       request,
@@ -94,6 +96,8 @@ fn respace(source: Path?, options: Respace) {
       write,
     )
   })
+
+  print_report(results, received.rate())
 }
 
 // What `extract` or `strip` keeps of a stream.
@@ -109,31 +113,33 @@ fn take_apart(source: Path?, out: Path?, wanted: Wanted) {
   })
 }
 
-// Sends the greeting at once, and then what `body` writes. The report follows once that's saved.
+data Results { outcomes: List<Outcome> = [], extent: Extent? = none }
+
+// Sends the greeting at once, and then what `body` writes. It leaves the report to its caller, so
+// that a long cue list is freed before the report is made.
 fn write_stream<E>(
   out: Path?,
   new_greeting: Greeting,
-  rate: Bitrate?,
   body: fn(fn(Step) fails io.Error) -> Woven fails E | io.Error,
-) {
+) -> Results {
   // A greeting that's too long is refused before the output is opened.
   start = new_greeting.encode()
 
-  // The library's save returns nothing from its closure, so the results come out by these.
-  var outcomes = List<Outcome>(), extent: Extent? = none
+  // The library's save returns nothing from its closure, so the results come out by this.
+  var results = Results {}
   output.write_to(out, write => {
     write(:bytes(start))
     write(:pause)
     woven = body(write)
-    (outcomes, extent) = (woven.outcomes, woven.extent)
+    results = Results { outcomes: woven.outcomes, extent: woven.extent }
   })
 
-  print_report(outcomes, rate, extent)
+  results
 }
 
 // Unlike `io.print_error`, this fails if the text is lost. A reader such as `head` may stop early.
-fn print_report(outcomes: [Outcome], rate: Bitrate?, extent: Extent?) {
-  written = Stderr.write(report.render(outcomes, rate, extent) + "\n")
+fn print_report(results: Results, rate: Bitrate?) {
+  written = Stderr.write(report.render(results.outcomes, rate, results.extent) + "\n")
   if written is :failed(reason) and reason is not :closed {
     fail io.Error { path: "standard error", reason }
   }
